@@ -1,0 +1,73 @@
+const system_line = "system load_kw=1000\n"
+const stage_line = "stage trip_hz=59.3 restore_hz=59.8 delay_s=0.3 load_kw=100\n"
+
+// Returns the line number, if there is one, and the message with which the text is refused.
+fn refusal(text: Str) -> Text {
+  _ = parse(text) catch e {
+    return if e.line_number is some(number) { "{number}: {e.message}" } else { e.message }
+  }
+
+  "accepted"
+}
+
+fn stage_refusal(from: Str, to: Str) -> Text { refusal(system_line + stage_line.replace(from, to)) }
+
+test "comments, blank lines, CR LF and a byte-order mark are ignored, and fields are in any order" {
+  text = "\u{feff}# Winter\r\n\r\n{stage_line}system  load_kw=1000.5 # peak\r\n"
+    + "\tstage load_kw=0.25 delay_s=0 restore_hz=59 trip_hz=58.96875"
+  expect parse(text) == Settings {
+    system_load: 1000.5,
+    stages: [
+      Stage { trip_hz: 59.3, restore_hz: 59.8, delay: 0.3, load: 100 },
+      Stage { trip_hz: 58.96875, restore_hz: 59.0, delay: 0, load: 0.25 },
+    ],
+  }
+}
+
+test "a file has one system line, and stages that fit in its load" {
+  expect refusal("") == "there is no system line"
+  expect refusal(system_line) == "there are no stages"
+  expect refusal(system_line + system_line) == "2: there is already a system line"
+  expect refusal("stages") == "1: expected system or stage, but found stages"
+  expect refusal("system load_kw=1 hz=60") == "1: hz isn't one of load_kw"
+  expect refusal(system_line + stage_line.repeat(10)) == "accepted"
+  expect refusal(system_line + stage_line.repeat(11))
+    == "the stages drop more load than the system has"
+}
+
+test "loads whose sum overflows are refused" {
+  expect refusal("system load_kw=9e15\n" + stage_line.replace("=100", "=9e15").repeat(2))
+    == "the stages drop more load than the system has"
+}
+
+test "stages go from mild to severe" {
+  expect refusal(system_line + stage_line + stage_line.replace("59.3", "59.300001"))
+    == "3: trip_hz is above that of the stage before, which sheds first"
+}
+
+test "a restore band may be empty, but not upside down" {
+  expect stage_refusal("59.8", "59.3") == "accepted"
+  expect stage_refusal("59.8", "59.299999") == "2: restore_hz is below trip_hz"
+}
+
+test "a stage has each field exactly once" {
+  expect stage_refusal(" delay_s=0.3", "") == "2: delay_s is missing"
+  expect stage_refusal("=0.3", "=0.3 delay_s=1") == "2: delay_s is given more than once"
+  expect stage_refusal("delay_s=", "delay_s ") == "2: expected name=value, but found delay_s"
+  expect stage_refusal("delay_s", "delay")
+    == "2: delay isn't one of trip_hz, restore_hz, delay_s, load_kw"
+}
+
+test "a number that's malformed, out of range or would need rounding is refused" {
+  bad = each("", "nan", "-1", "1.0000001", "1e20", "5Hz")
+  expect stage_refusal("59.3", bad)
+    == "2: trip_hz must be a number above 0, with at most 6 decimals"
+  expect stage_refusal("0.3", bad)
+    == "2: delay_s must be a number from 0 to 1e12, with at most 6 decimals"
+  expect stage_refusal("100", bad) == "2: load_kw must be a number above 0, with at most 3 decimals"
+}
+
+test "a threshold or a load of zero is refused" {
+  expect stage_refusal("59.3", "0").starts_with("2: trip_hz must be")
+  expect stage_refusal("100", "0").starts_with("2: load_kw must be")
+}
