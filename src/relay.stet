@@ -1,0 +1,70 @@
+// The load-shedding state machine, one sample at a time.
+import ./sample { Sample, is_gap }
+import ./settings { Stage }
+import ./units { Interval, Time }
+
+// The first `shed_count` stages are shed and the rest are connected, so no other order can even be
+// stored. Each stage has one timer, which runs toward a trip while the stage is connected and
+// toward a restore while it's shed. A timer holds the time that it started, or none if it isn't
+// running.
+pub type Relay {
+  pub readonly stages: List<Stage>,
+  pub readonly interval: Interval,
+  pub readonly shed_count: Size,
+  timers: List<Time?>,
+  last_time: Time?,
+} where timers.size == stages.size, shed_count <= stages.size
+
+// Every stage starts out connected.
+pub fn Relay.new(take stages: List<Stage>, interval: Interval) -> Relay {
+  timers = List<Time?>.filled(stages.size, none)
+  Relay { stages, interval, shed_count: 0, timers, last_time: none }
+}
+
+pub fn Relay.step(edit self, sample: Sample) {
+  claim never allocates
+  claim never frees
+  claim never panics
+
+  @run_timers(sample)
+  @shed_due_stages(sample.time)
+  @restore_due_stages(sample.time)
+}
+
+// A NaN compares as neither above nor below, so it stops every timer.
+fn calls_for_switch(stage: Stage, is_shed: Bool, hertz: F64) -> Bool {
+  if is_shed { hertz > stage.restore_hz } else { hertz < stage.trip_hz }
+}
+
+// A timer runs whether or not it's that stage's turn.
+fn Relay.run_timers(edit self, sample: Sample) {
+  follows_gap = @last_time is some(last) and is_gap(last, sample.time, @interval)
+  @last_time = sample.time
+  for index in 0..@stages.size {
+    if not calls_for_switch(@stages[index], index < @shed_count, sample.hertz) {
+      @timers[index] = none
+    } else if follows_gap or @timers[index] is none {
+      @timers[index] = sample.time
+    }
+  }
+}
+
+fn Relay.is_due(self, index: Size, now: Time) -> Bool {
+  require index < @stages.size
+
+  @timers[index] is some(start) and now - start >= @stages[index].delay
+}
+
+fn Relay.shed_due_stages(edit self, now: Time) {
+  while @shed_count < @stages.size and @is_due(@shed_count, now) {
+    @timers[@shed_count] = none
+    @shed_count += 1
+  }
+}
+
+fn Relay.restore_due_stages(edit self, now: Time) {
+  while @shed_count > 0 and @is_due(@shed_count - 1, now) {
+    @shed_count -= 1
+    @timers[@shed_count] = none
+  }
+}
