@@ -1,4 +1,6 @@
 // The load-shedding state machine, one sample at a time.
+part proofs/relay_rules
+
 import ./sample { Sample, is_gap }
 import ./settings { Stage }
 import ./units { Interval, Time }
@@ -25,6 +27,16 @@ pub fn Relay.step(edit self, sample: Sample) {
   claim never allocates
   claim never frees
   claim never panics
+  claim is_step(old self, sample, self)
+
+  // A NaN resets every timer. So does a gap, after which only this sample can start one.
+  claim if sample.hertz.is_nan() {
+    every timer in @timers { timer is none }
+  }
+
+  claim if (old @last_time) is some(last) and is_gap(last, sample.time, @interval) {
+    every timer in @timers { timer is none or timer == sample.time }
+  }
 
   @run_timers(sample)
   @shed_due_stages(sample.time)
