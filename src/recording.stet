@@ -1,0 +1,75 @@
+// Decodes and checks a recording, and hands its samples on in blocks, so that it can be any length.
+import ./sample { Sample, is_gap }
+import ./units { Interval, Seconds, Time }
+
+// A block is small enough to stay in the processor's cache while it's replayed.
+const block_size = 2048
+
+pub table Problem | message: Str {
+  bad_line        | "expected a time, a comma and a half float's bits, as in 12.5,0x5380"
+  bad_time        | "the time must be seconds from -1e12 to 1e12, with at most 6 decimals"
+  bad_bits        | "the frequency must be empty, or 0x and four hex digits"
+  out_of_order    | "the time isn't later than that of the sample before"
+  no_samples      | "there are no samples"
+}
+
+pub data Summary { start: Time, end: Time, samples: Int, without_reading: Int, gaps: Int }
+
+pub type Decoder { interval: Interval, block: List<Sample>, seen: Summary }
+
+pub fn Decoder.new(interval: Interval) -> Decoder {
+  seen = Summary { start: 0, end: 0, samples: 0, without_reading: 0, gaps: 0 }
+  Decoder { interval, block: [], seen }
+}
+
+// Takes one line of a text recording.
+pub fn Decoder.add_line(edit self, line: [u8], on_block: fn([Sample])) {
+  text = line.trim()
+  is_header = @seen.samples == 0 and text.starts_with("time")
+  if text.is_empty() or text[0] == '#' or is_header { return }
+  @add(parse_sample(text), on_block)
+}
+
+// Hands on the last block.
+pub fn Decoder.finish(take self, on_block: fn([Sample])) -> Summary {
+  if @seen.samples == 0 { fail Problem.no_samples }
+  on_block(@block)
+  @seen
+}
+
+inline fn Decoder.add(edit self, sample: Sample, on_block: fn([Sample])) {
+  if @seen.samples == 0 {
+    @seen.start = sample.time
+  } else if sample.time <= @seen.end {
+    fail Problem.out_of_order
+  } else if is_gap(@seen.end, sample.time, @interval) {
+    @seen.gaps += 1
+  }
+
+  @seen.end = sample.time
+  @seen.samples += 1
+  if sample.hertz.is_nan() { @seen.without_reading += 1 }
+
+  @block.push(sample)
+  if @block.size == block_size {
+    on_block(@block)
+    @block.clear()
+  }
+}
+
+fn parse_sample(line: [u8]) -> Sample {
+  (time_field, some(rest)) = line.cut(',') else fail Problem.bad_line
+  time = parse_time(time_field.trim()) else fail Problem.bad_time
+  bits_field = rest.trim()
+  if bits_field.is_empty() { return Sample.without_reading(time) }
+  Sample.from_half(time, parse_bits(bits_field) else fail Problem.bad_bits)
+}
+
+fn parse_time(field: [u8]) -> Time? { Time.of(try Seconds.read(try field.utf8())) }
+
+// Asking for the 0x and all four digits catches a value in hertz, and a line that was cut short.
+fn parse_bits(field: [u8]) -> u16? {
+  digits = try field.strip_prefix("0x")
+  if digits.size != 4 { return none }
+  u16(try digits.parse_digits(16))
+}
