@@ -1,0 +1,51 @@
+// The text that the tool prints.
+import unicode
+import ./outcome { Event, Outage, Outcome }
+import ./recording { Summary }
+import ./units { Kilowatts, Seconds }
+
+const microjoules_per_watt_hour = 3_600_000_000
+
+pub fn recording_line(summary: Summary) -> Text {
+  "{summary.samples.with_noun("sample", "samples")} from {seconds(summary.start)} to {seconds(summary.end)}, "
+    + "{summary.without_reading} without a reading, {summary.gaps.with_noun("gap", "gaps")}\n"
+}
+
+pub fn events_and_totals(outcome: Outcome) -> Text {
+  longest = outcome.longest_outage else return "No load was shed.\n"
+  event_table(outcome.events)
+    + "Load lost: {kilowatts(outcome.peak_shed)} at the peak, {lost_kwh(outcome)} kWh in all\n"
+    + "Longest outage: {outage_text(longest)}\n"
+}
+
+fn event_table(events: [Event]) -> Text {
+  var rows: List<List<Text>> = [["time (s)", "event", "stage", "frequency (Hz)", "connected (kW)"]]
+  for Event { sample, action, stage, connected } in events {
+    // From 32 Hz up, five decimals show a half float exactly.
+    rows.push(["{sample.time}", action.name, "{stage}", sample.hertz.to_fixed(5), "{connected}"])
+  }
+
+  unicode.format_table(rows, [:right, :left, :right, :right, :right])
+}
+
+fn outage_text(outage: Outage) -> Text {
+  end = if outage.is_open { "the end of the recording" } else { seconds(outage.end) }
+  "{seconds(outage.length())}, from {seconds(outage.start)} to {end}"
+}
+
+// Rounds to the nearest watt-hour, which may not fit in a Decimal.
+fn lost_kwh(outcome: Outcome) -> Text {
+  watt_hours = outcome.lost_microjoules.div_round(microjoules_per_watt_hour, :half_up) else never
+  "{watt_hours / 1000}.{Int(watt_hours % 1000).zero_pad(3)}"
+}
+
+fn seconds(value: Seconds) -> Text { "{value} s".without_trailing_zeros() }
+
+fn kilowatts(value: Kilowatts) -> Text { "{value} kW".without_trailing_zeros() }
+
+test "energy is rounded to the nearest watt-hour" {
+  expect lost_kwh(Outcome { lost_microjoules: 1_799_999_999 }) == "0.000"
+  expect lost_kwh(Outcome { lost_microjoules: 1_800_000_000 }) == "0.001"
+  expect lost_kwh(Outcome { lost_microjoules: i128(3_600_000_000_000) * Int.max_value() })
+    == "9223372036854775807.000"
+}
