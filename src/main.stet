@@ -50,7 +50,7 @@ fn read_recording(options: Options, on_block: fn([Sample])) -> Summary {
 fn run(options: Options) -> Text {
   chosen = read_settings(options.settings)
   var relay = Relay(chosen.stages, options.interval), switches = List<Switch>()
-  summary = read_recording(options, block => replay.step_through(edit relay, block, edit switches))
+  summary = read_recording(options, block => replay.skip_through(edit relay, block, edit switches))
   outcome = Outcome.of(chosen, switches, summary.end)
   "{report.recording_line(summary)}\n{report.events_and_totals(outcome)}"
 }

@@ -6,8 +6,8 @@ import ./units { Delay, Load }
 
 fn outcome_of(settings: Settings, samples: [Sample], cut: Size = 0) -> Outcome {
   var relay = Relay(settings.stages, 1), switches = List<Switch>()
-  replay.step_through(edit relay, samples[..cut], edit switches)
-  replay.step_through(edit relay, samples[cut..], edit switches)
+  replay.skip_through(edit relay, samples[..cut], edit switches)
+  replay.skip_through(edit relay, samples[cut..], edit switches)
   Outcome.of(settings, switches, samples[samples.size - 1].time)
 }
 

@@ -28,6 +28,7 @@ pub fn Relay.step(edit self, sample: Sample) {
   claim never frees
   claim never panics
   claim is_step(old self, sample, self)
+  claim if (old self).is_steady(sample) { (old self).is_waiting_until(sample.time, self) }
 
   // A NaN resets every timer. So does a gap, after which only this sample can start one.
   claim if sample.hertz.is_nan() {
@@ -79,4 +80,62 @@ fn Relay.restore_due_stages(edit self, now: Time) {
     @shed_count -= 1
     @timers[@shed_count] = none
   }
+}
+
+// A sample is steady if no timer is running and it starts none. Then only the clock moves.
+pub spec fn Relay.is_steady(self, sample: Sample) -> Bool {
+  every i in 0..@stages.size {
+    @timers[i] is none and not calls_for_switch(@stages[i], i < @shed_count, sample.hertz)
+  }
+}
+
+// `later` is this relay with only its clock moved.
+pub spec fn Relay.is_waiting_until(self, time: Time, later: Relay) -> Bool {
+  identical(later, Relay { ..self, last_time: time })
+}
+
+// Passes over the steady samples at the start of `samples`, and returns how many there were.
+pub fn Relay.skip_steady(edit self, samples: [Sample]) -> Size {
+  claim never allocates
+  claim never frees
+  claim result <= samples.size
+  claim every i in 0..result { (old self).is_steady(samples[i]) }
+  claim if result < samples.size { not (old self).is_steady(samples[result]) }
+  claim if result == 0 {
+    identical(self, old self)
+  } else {
+    (old self).is_waiting_until(samples[result - 1].time, self)
+  }
+
+  if @timers.any(timer => timer is not none) { return 0 }
+
+  (low, high) = @calm_range()
+  count = samples.find_where(sample => sample.hertz < low or sample.hertz > high) else samples.size
+  if count > 0 { @last_time = samples[count - 1].time }
+  count
+}
+
+// Returns the lowest and the highest frequency at which no stage calls for a switch.
+fn Relay.calm_range(self) -> (F64, F64) {
+  claim every hertz: F64 {
+    (hertz < result.0 or hertz > result.1)
+      == any i in 0..@stages.size { calls_for_switch(@stages[i], i < @shed_count, hertz) }
+  }
+
+  var low = -F64.infinity(), high = F64.infinity()
+  for index, stage in @stages {
+    invariant not low.is_nan() and not high.is_nan()
+    invariant every hertz: F64 {
+      (hertz < low or hertz > high)
+        == any i in 0..index { calls_for_switch(@stages[i], i < @shed_count, hertz) }
+    }
+
+    if index < @shed_count {
+      if stage.restore_hz < high { high = stage.restore_hz }
+    } else if stage.trip_hz > low {
+      low = stage.trip_hz
+    }
+  }
+
+  (low, high)
 }

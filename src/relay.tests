@@ -55,3 +55,14 @@ test "a severe stage waits for a slower mild one to shed" {
 test "a mild stage waits for a slower severe one to restore" {
   expect shed_counts([mild(0), severe(2)], [57.0, 57.0, 57.0, 60.0, 60.0, 60.0]) == "112220"
 }
+
+test "a skip stops at the first sample that would start a timer, and never passes a running one" {
+  var relay = Relay([mild(0), severe(5)], 1)
+  samples = [60.0, nan, 59.0, 58.9, 59.5, 58.0, 57.9, 59.0].map(hertz => Sample { time: 0, hertz })
+  expect relay.skip_steady(samples) == 3
+  relay.step(samples[3])
+  expect relay.skip_steady(samples[4..]) == 2
+  expect relay.skip_steady(samples) == 0
+  relay.step(samples[6])
+  expect relay.skip_steady(samples[7..]) == 0
+}
