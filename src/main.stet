@@ -1,4 +1,4 @@
-// shedder --interval SECONDS RECORDING SETTINGS
+// shedder --interval SECONDS RECORDING SETTINGS...
 //
 // Nothing is printed until the whole recording has been read, so bad input never gives a report.
 import cli
@@ -16,13 +16,18 @@ import ./units { Interval }
 // Replays recorded grid frequency through underfrequency load-shedding stages.
 data Options {
   recording: cli.FileOrDash,  // lines such as 12.5,0x5380, or - for standard input
-  settings: cli.File,         // the stages to try
+  settings: Files,            // the stages to try, with a file for each candidate
   interval: Interval,         // the time between samples, by which missing ones are found
 }
 
 Options is cli.Cli {
   recording as "RECORDING", settings as "SETTINGS", interval as "-i --interval SECONDS"
 }
+
+type Files = List<cli.File> where it.size > 0
+
+// One settings file, and how far its replay has come.
+type Candidate { name: Text, settings: Settings, relay: Relay, switches: List<Switch> = [] }
 
 type BadInput { message: Text }
 
@@ -48,11 +53,21 @@ fn read_recording(options: Options, on_block: fn([Sample])) -> Summary {
 }
 
 fn run(options: Options) -> Text {
-  chosen = read_settings(options.settings)
-  var relay = Relay(chosen.stages, options.interval), switches = List<Switch>()
-  summary = read_recording(options, block => replay.skip_through(edit relay, block, edit switches))
-  outcome = Outcome.of(chosen, switches, summary.end)
-  "{report.recording_line(summary)}\n{report.events_and_totals(outcome)}"
+  var candidates = options.settings.map(file => {
+    chosen = read_settings(file)
+    Candidate { name: file.text(), settings: chosen, relay: Relay(chosen.stages, options.interval) }
+  })
+
+  summary = read_recording(options, block => {
+    for edit candidate in candidates {
+      replay.skip_through(edit candidate.relay, block, edit candidate.switches)
+    }
+  })
+
+  outcomes = candidates.map(
+    candidate => (candidate.name, Outcome.of(candidate.settings, candidate.switches, summary.end))
+  )
+  report.text(summary, outcomes)
 }
 
 fn report_error(exit_code: u8, message: Str) -> u8 {

@@ -1,5 +1,5 @@
 // These tests run the real main on a simulated machine.
-import server/scenarios { CommandResult, run_command, start_command }
+import server/scenarios { CommandResult, run_command, start_command, write_file }
 
 const two_stages = """
   system load_kw=1000
@@ -27,6 +27,7 @@ const dip = """
 const dip_report = """
   12 samples from 0 s to 12 s, 1 without a reading, 1 gap
 
+  two
    time (s)  event    stage  frequency (Hz)  connected (kW)
    2.000000  shed         1        58.50000         900.000
    4.000000  shed         2        58.50000         639.500
@@ -61,7 +62,7 @@ test "every shed and restore is printed, and then the totals" with scenarios {
 test "a recording in which nothing trips" with scenarios {
   with_tool(() => {
     expect run_command("-i 1 - two", input: "0.5,0x5350").stdout
-      == "1 sample from 0.5 s to 0.5 s, 0 without a reading, 0 gaps\n\nNo load was shed.\n"
+      == "1 sample from 0.5 s to 0.5 s, 0 without a reading, 0 gaps\n\ntwo\nNo load was shed.\n"
   })
 }
 
@@ -72,9 +73,35 @@ test "an outage that outlasts the recording says so" with scenarios {
   })
 }
 
+test "several candidates are replayed apart, and then compared" with scenarios {
+  with_tool(() => {
+    write_file("slow", two_stages.replace("delay_s=1", "delay_s=9"))
+    write_file("stuck", two_stages.replace("59.6", "60"))
+    expected = """
+
+      slow
+      No load was shed.
+
+      stuck
+      time (s)  event  stage  frequency (Hz)  connected (kW)
+      2.000000  shed       1        58.50000         900.000
+      4.000000  shed       2        58.50000         639.500
+      Load lost: 360.5 kW at the peak, 0.857 kWh in all
+      Longest outage: 10 s, from 2 s to the end of the recording
+
+      settings  sheds  peak (kW)  lost (kWh)  longest outage (s)
+      two           2    360.500       0.784           10.000000
+      slow          0      0.000       0.000                none
+      stuck         2    360.500       0.857  at least 10.000000
+
+      """
+    expect run_command("-i 1 dip two slow stuck") == CommandResult { stdout: dip_report + expected }
+  })
+}
+
 test "bad input gives its place, and no report" with scenarios {
   with_tool(() => {
-    expect run_command("-i 1 dip bad")
+    expect run_command("-i 1 dip two bad")
       == refused(1, "bad: line 2: expected system or stage, but found stag")
     expect run_command("-i 1 dip empty") == refused(1, "empty: there is no system line")
     expect run_command("-i 1 empty two") == refused(1, "empty: there are no samples")

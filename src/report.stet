@@ -1,4 +1,5 @@
 // The text that the tool prints.
+import printf
 import unicode
 import ./outcome { Event, Outage, Outcome }
 import ./recording { Summary }
@@ -6,12 +7,23 @@ import ./units { Kilowatts, Seconds }
 
 const microjoules_per_watt_hour = 3_600_000_000
 
-pub fn recording_line(summary: Summary) -> Text {
+// Each outcome comes with the name of its settings file.
+pub fn text(summary: Summary, outcomes: [(Text, Outcome)]) -> Text {
+  var report = recording_line(summary)
+  for (name, outcome) in outcomes {
+    report.add("\n{printf.replace_control_chars(name)}\n{events_and_totals(outcome)}")
+  }
+
+  if outcomes.size > 1 { report.add("\n{comparison_table(outcomes)}") }
+  report
+}
+
+fn recording_line(summary: Summary) -> Text {
   "{summary.samples.with_noun("sample", "samples")} from {seconds(summary.start)} to {seconds(summary.end)}, "
     + "{summary.without_reading} without a reading, {summary.gaps.with_noun("gap", "gaps")}\n"
 }
 
-pub fn events_and_totals(outcome: Outcome) -> Text {
+fn events_and_totals(outcome: Outcome) -> Text {
   longest = outcome.longest_outage else return "No load was shed.\n"
   event_table(outcome.events)
     + "Load lost: {kilowatts(outcome.peak_shed)} at the peak, {lost_kwh(outcome)} kWh in all\n"
@@ -26,6 +38,24 @@ fn event_table(events: [Event]) -> Text {
   }
 
   unicode.format_table(rows, [:right, :left, :right, :right, :right])
+}
+
+fn comparison_table(outcomes: [(Text, Outcome)]) -> Text {
+  var rows: List<List<Text>> = [
+    ["settings", "sheds", "peak (kW)", "lost (kWh)", "longest outage (s)"],
+  ]
+  for (name, outcome) in outcomes {
+    sheds = outcome.events.count(event => event.action is :shed)
+    longest = match outcome.longest_outage {
+      some(outage) if outage.is_open => "at least {outage.length()}"
+      some(outage) => "{outage.length()}"
+      none => "none"
+    }
+
+    rows.push([name, "{sheds}", "{outcome.peak_shed}", lost_kwh(outcome), longest])
+  }
+
+  unicode.format_table(rows, [:left, :right, :right, :right, :right])
 }
 
 fn outage_text(outage: Outage) -> Text {

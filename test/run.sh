@@ -7,6 +7,7 @@ printf '0,0x5360\n1,0x5360\n2,0x5380\n3,0x5380\n' > recording
 cat > expected <<'END'
 4 samples from 0 s to 3 s, 0 without a reading, 0 gaps
 
+settings
 time (s)  event    stage  frequency (Hz)  connected (kW)
 1.000000  shed         1        59.00000         640.000
 3.000000  restore      1        60.00000        1000.000
