@@ -1,11 +1,11 @@
-// shedder --interval SECONDS RECORDING SETTINGS...
+// shedder [--binary] --interval SECONDS RECORDING SETTINGS...
 //
 // Nothing is printed until the whole recording has been read, so bad input never gives a report.
 import cli
 import io
 import system
 import ./outcome { Outcome }
-import ./recording { Decoder, Summary }
+import ./recording { Decoder, Summary, record_size }
 import ./relay { Relay }
 import ./replay { Switch }
 import ./report
@@ -16,8 +16,9 @@ import ./units { Interval }
 // Replays recorded grid frequency through underfrequency load-shedding stages.
 data Options {
   recording: cli.FileOrDash,  // lines such as 12.5,0x5380, or - for standard input
-  settings: Files,            // the stages to try, with a file for each candidate
-  interval: Interval,         // the time between samples, by which missing ones are found
+  settings: Files,  // the stages to try, with a file for each candidate
+  interval: Interval,  // the time between samples, by which missing ones are found
+  binary: Bool,  // read 10-byte records: i64 microseconds and a half float, little-endian
 }
 
 Options is cli.Cli {
@@ -39,14 +40,38 @@ fn read_settings(file: cli.File) -> Settings {
   }
 }
 
-fn read_recording(options: Options, on_block: fn([Sample])) -> Summary {
-  name = options.recording.file()?.text() else "standard input"
-  var decoder = Decoder(options.interval), line_number = 0
-  io.reader_or_stdin(options.recording.path()).each_line(f: line => {
+fn read_lines(take input: io.Reader, name: Str, edit decoder: Decoder, on_block: fn([Sample])) {
+  var line_number = 0
+  input.each_line(f: line => {
     line_number += 1
     decoder.add_line(line, on_block)
   }) catch recording.Problem(problem) {
     fail BadInput { message: "{name}: line {line_number}: {problem.message}" }
+  }
+}
+
+fn read_records(take input: io.Reader, name: Str, edit decoder: Decoder, on_block: fn([Sample])) {
+  {
+    while input.fill(record_size) >= record_size {
+      size = input.buffered().size / record_size * record_size
+      decoder.add_records(input.buffered()[..size], on_block)
+      input.skip(size)
+    }
+
+    if not input.buffered().is_empty() { fail recording.Problem.cut_short }
+  } catch recording.Problem(problem) {
+    fail BadInput { message: "{name}: record {decoder.seen.samples + 1}: {problem.message}" }
+  }
+}
+
+fn read_recording(options: Options, on_block: fn([Sample])) -> Summary {
+  name = options.recording.file()?.text() else "standard input"
+  input = io.reader_or_stdin(options.recording.path())
+  var decoder = Decoder(options.interval)
+  if options.binary {
+    read_records(input, name, edit decoder, on_block)
+  } else {
+    read_lines(input, name, edit decoder, on_block)
   }
 
   decoder.finish(on_block) catch problem { fail BadInput { message: "{name}: {problem.message}" } }

@@ -110,6 +110,41 @@ test "bad input gives its place, and no report" with scenarios {
   })
 }
 
+fn record(microseconds: Int, bits: u16) -> List<u8> {
+  concat([u64.wrap(microseconds).le_bytes(), bits.le_bytes()])
+}
+
+test "a binary recording gives the same report as a text one, across reads and blocks"
+    with scenarios {
+  var text = "", records = List<u8>()
+  for second in -500..2000 {
+    if second % 700 == 13 { continue }
+    bits: u16 = if second % 97 == 0 { 0x7e00 } else if second % 300 > 290 { 0x5350 } else { 0x5380 }
+    text.add("{second},0x{Int(bits).hex(4)}\n")
+    records.append(record(second * 1_000_000, bits))
+  }
+
+  with_tool(() => {
+    write_file("records", records)
+    from_text = run_command("-i 1 - two", input: text)
+    expect from_text.stdout.contains("restore")
+    expect run_command("--binary -i 1 records two") == from_text
+  })
+}
+
+test "a bad binary record is refused by its number" with scenarios {
+  first = record(5, 0x5380)
+  with_tool(() => {
+    expect run_command("--binary -i 1 - two", input: first + first)
+      == refused(1, "standard input: record 2: the time isn't later than that of the sample before")
+    expect run_command("--binary -i 1 - two", input: concat([first, first[..9]]))
+      == refused(1, "standard input: record 2: the recording ends partway through it")
+    expect run_command("--binary -i 1 - two", input: record(Int.min_value(), 0)).stderr
+      .contains("record 1: the time must be")
+    expect run_command("--binary -i 1 empty two") == refused(1, "empty: there are no samples")
+  })
+}
+
 test "a wrong command line or a missing file exits with 2" with scenarios {
   with_tool(() => {
     expect run_command("-i 1 x two") == refused(2, "x: no such file or folder")

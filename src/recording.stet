@@ -5,17 +5,22 @@ import ./units { Interval, Seconds, Time }
 // A block is small enough to stay in the processor's cache while it's replayed.
 const block_size = 2048
 
+// A binary record is the time in microseconds as an i64, and then the half float, both
+// little-endian.
+pub const record_size = 10
+
 pub table Problem | message: Str {
   bad_line        | "expected a time, a comma and a half float's bits, as in 12.5,0x5380"
   bad_time        | "the time must be seconds from -1e12 to 1e12, with at most 6 decimals"
   bad_bits        | "the frequency must be empty, or 0x and four hex digits"
   out_of_order    | "the time isn't later than that of the sample before"
+  cut_short       | "the recording ends partway through it"
   no_samples      | "there are no samples"
 }
 
 pub data Summary { start: Time, end: Time, samples: Int, without_reading: Int, gaps: Int }
 
-pub type Decoder { interval: Interval, block: List<Sample>, seen: Summary }
+pub type Decoder { interval: Interval, block: List<Sample>, pub readonly seen: Summary }
 
 pub fn Decoder.new(interval: Interval) -> Decoder {
   seen = Summary { start: 0, end: 0, samples: 0, without_reading: 0, gaps: 0 }
@@ -28,6 +33,16 @@ pub fn Decoder.add_line(edit self, line: [u8], on_block: fn([Sample])) {
   is_header = @seen.samples == 0 and text.starts_with("time")
   if text.is_empty() or text[0] == '#' or is_header { return }
   @add(parse_sample(text), on_block)
+}
+
+// Takes some whole records of a binary recording.
+pub fn Decoder.add_records(edit self, records: [u8], on_block: fn([Sample])) {
+  require records.size % record_size == 0
+
+  for at in 0..records.size by record_size {
+    time = Time.of(Seconds.units(Int.wrap(records.load_le64(at)))) else fail Problem.bad_time
+    @add(Sample.from_half(time, records.load_le16(at + 8)), on_block)
+  }
 }
 
 // Hands on the last block.
