@@ -9,6 +9,9 @@ const block_size = 2048
 // little-endian.
 pub const record_size = 10
 
+// What the last digit of a time is worth, by its number of decimals.
+const last_digit_microseconds = [1_000_000, 100_000, 10_000, 1000, 100, 10, 1]
+
 pub table Problem | message: Str {
   bad_line        | "expected a time, a comma and a half float's bits, as in 12.5,0x5380"
   bad_time        | "the time must be seconds from -1e12 to 1e12, with at most 6 decimals"
@@ -73,6 +76,26 @@ inline fn Decoder.add(edit self, sample: Sample, on_block: fn([Sample])) {
 }
 
 fn parse_sample(line: [u8]) -> Sample {
+  tested claim same as parse_any_sample
+
+  parse_usual_sample(line) else parse_any_sample(line)
+}
+
+// Parsing takes most of a text replay's time, so this is a shortcut for lines such as 12.5,0x5380.
+// It returns none for one with a sign, an exponent, a space or no reading.
+fn parse_usual_sample(line: [u8]) -> Sample? {
+  comma = line.size - ",0x5380".size
+  if comma < 0 or not line[comma..].starts_with(",0x") { return none }
+  bits = u16(try line[comma + 3..].parse_digits(16))
+
+  (whole, some(fraction)) = line[..comma].cut('.') else return none
+  if whole.size > 12 or fraction.size > 6 { return none }
+  microseconds = (try whole.parse_digits(10)) * 1_000_000
+    + (try fraction.parse_digits(10)) * last_digit_microseconds[fraction.size]
+  Sample.from_half(Seconds.units(microseconds), bits)
+}
+
+fn parse_any_sample(line: [u8]) -> Sample {
   (time_field, some(rest)) = line.cut(',') else fail Problem.bad_line
   time = parse_time(time_field.trim()) else fail Problem.bad_time
   bits_field = rest.trim()

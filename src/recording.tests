@@ -40,3 +40,32 @@ test "time has to move forward" {
 test "a recording has at least one sample" {
   expect decode_text(each("", "time,frequency\n")) fails :no_samples
 }
+
+fn described(parse: fn() -> Sample fails Problem) -> Text {
+  sample = parse() catch problem { return problem.name }
+  "{sample.time} {sample.hertz}"
+}
+
+fn expect_same_parse(line: [u8]) {
+  expect described(() => parse_sample(line)) == described(() => parse_any_sample(line))
+}
+
+test "the shortcut agrees with the general parser for each length of time" {
+  for whole in 0..=14 {
+    for places in 0..=8 {
+      line = "{"98765432198765"[..whole]}.{"91827300"[..places]},0x537f"
+      expect_same_parse(line)
+      expect (parse_usual_sample(line) is not none) == (1 <= whole <= 12 and 1 <= places <= 6)
+    }
+  }
+}
+
+test "the shortcut agrees with the general parser when any one byte is changed or left out" {
+  line = "1700000000.125,0x537f".bytes
+  for at in 0..line.size {
+    expect_same_parse(concat([line[..at], line[at + 1..]]))
+    for byte in 0..256 {
+      expect_same_parse(concat([line[..at], [u8(byte)], line[at + 1..]]))
+    }
+  }
+}
