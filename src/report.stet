@@ -20,7 +20,7 @@ pub fn text(summary: Summary, outcomes: [(Text, Outcome)]) -> Text {
 
 fn recording_line(summary: Summary) -> Text {
   "{summary.samples.with_noun("sample", "samples")} from {seconds(summary.start)} to {seconds(summary.end)}, "
-    + "{summary.without_reading} without a reading, {summary.gaps.with_noun("gap", "gaps")}\n"
+    + "{summary.without_reading.with_commas()} without a reading, {summary.gaps.with_noun("gap", "gaps")}\n"
 }
 
 fn events_and_totals(outcome: Outcome) -> Text {
@@ -78,4 +78,10 @@ test "energy is rounded to the nearest watt-hour" {
   expect lost_kwh(Outcome { lost_microjoules: 1_800_000_000 }) == "0.001"
   expect lost_kwh(Outcome { lost_microjoules: i128(3_600_000_000_000) * Int.max_value() })
     == "9223372036854775807.000"
+}
+
+test "every count has its thousands grouped" {
+  summary = Summary { start: 0, end: 100, samples: 3000, without_reading: 2000, gaps: 1000 }
+  expect recording_line(summary)
+    == "3,000 samples from 0 s to 100 s, 2,000 without a reading, 1,000 gaps\n"
 }
