@@ -21,4 +21,24 @@
 4. A NaN or missing sample resets every pending timer, and never causes a trip or a restore.
 5. A stage that has waited out its delay, and whose turn it is, switches at that very sample.
 6. The report lists every shed and restore, and its totals are those of the events that it lists.
-7. A damaged recording or settings file is refused, and never gives a report that looks complete.
+7. A malformed recording or settings file is refused, and never gives a report that looks complete.
+
+## Other rules
+- A sample that's exactly on `trip_hz` or `restore_hz` is inside the band.
+- A delay runs from the first sample that's past the threshold, and the stage switches at the first
+  sample that's at least that much later. With a delay of 0, that's the same sample.
+- A stage's timer runs while it waits for its turn, so several stages can switch at one sample.
+- The sample after a gap counts as usual, and can start a timer.
+- Every stage is connected when a recording starts.
+- Zero and negative frequencies are taken as they're recorded.
+- A shed stage stays shed through NaNs and gaps, and that time counts toward the totals.
+- An outage is one stage's time from its shed to its restore, or else to the last sample. Of equally
+  long ones, the first is reported.
+- Energy is summed exactly, and rounded to the nearest watt-hour only to print it.
+- Settings are refused if there's no stage, a stage's `trip_hz` is above that of the one before or
+  above its own `restore_hz`, or the stages drop more than the system's load. Equal values are allowed.
+- Times, delays and frequencies have at most 6 decimals, and loads at most 3. A finer number is
+  refused and never rounded. Times are within 1e12 s of zero, and may be negative.
+- A recording is refused if it has no samples, or a time isn't later than the one before.
+- A text recording may have blank lines, lines that begin with `#`, and before its first sample a
+  header that begins with `time`.
