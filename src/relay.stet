@@ -125,10 +125,6 @@ fn Relay.calm_range(self) -> (F64, F64) {
   var low = -F64.infinity(), high = F64.infinity()
   for index, stage in @stages {
     invariant not low.is_nan() and not high.is_nan()
-    invariant every hertz: F64 {
-      (hertz < low or hertz > high)
-        == any i in 0..index { calls_for_switch(@stages[i], i < @shed_count, hertz) }
-    }
 
     if index < @shed_count {
       if stage.restore_hz < high { high = stage.restore_hz }

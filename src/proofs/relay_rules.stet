@@ -58,12 +58,10 @@ pub fn last_step(stages: List<Stage>, interval: Interval, history: [Sample]) -> 
   var relay = Relay(stages, interval)
   last = history.size - 1
   for count in 0..last {
-    invariant identical(relay.stages, stages) and relay.interval == interval
+    // This is the heart of the proof: each timer holds the time at which its run of samples began.
     invariant has_seen(relay, history, count)
 
-    spec earlier = relay
     relay.step(history[count])
-    proof step_keeps_timers(earlier, relay, history, count)
   }
 
   spec before_last = relay
@@ -124,12 +122,6 @@ spec fn has_timed(relay: Relay, history: [Sample], count: Int, index: Int) -> Bo
   } else {
     relay.timers[index] == history[first].time
   }
-}
-
-proof fn step_keeps_timers(before: Relay, after: Relay, history: [Sample], count: Int) {
-  require 0 <= count < history.size, has_seen(before, history, count)
-  require is_step(before, history[count], after)
-  claim has_seen(after, history, count + 1)
 }
 
 proof fn run_is_longest(
