@@ -33,7 +33,7 @@
 - Zero and negative frequencies are taken as they're recorded.
 - A shed stage stays shed through NaNs and gaps, and that time counts toward the totals.
 - An outage is one stage's time from its shed to its restore, or else to the last sample. Of equally
-  long ones, the first is reported.
+  long ones, the one that ended first is reported, and one that is still open comes last.
 - Energy is summed exactly, and rounded to the nearest watt-hour only to print it.
 - Settings are refused if there's no stage, a stage's `trip_hz` is above that of the one before or
   above its own `restore_hz`, or the stages drop more than the system's load. Equal values are allowed.

@@ -1,91 +1,166 @@
-// A slow model of SPEC.md, which has no timers and looks back over the samples instead. It works in
-// small whole numbers, and calls none of the program's code.
+// A slow model of SPEC.md, which has no timers and looks back over the samples instead. It counts
+// in whole microseconds, microhertz and watts, and calls none of the program's code.
 
 // A few values of each, so that ties and samples that are exactly on a threshold are common.
-pub type Level = Int where 56 <= it <= 60
+pub type Level = Int where 0 <= it <= 4
 pub type Small = Int where 0 <= it <= 3
-pub data StagePlan { trip: Level, band: Small, delay: Small, extra_load: Small }
-pub type Stretch = hold(Level, Small) | nan | dropout
+pub type Nudge = Int where -1 <= it <= 1
 
-pub data Stage { trip: Int, restore: Int, delay: Int, load: Int }
-pub data Reading { second: Int, hertz: Int? }
-pub data Event { second: Int, is_shed: Bool, stage: Int, connected: Int }
-pub data Result { events: List<Event>, peak: Int, kilojoules: Int, longest_outage: Int? }
-
-pub const system_load = 10_000
-
-pub fn stages_of(first: StagePlan, others: [StagePlan]) -> List<Stage> {
-  var plans = copy others.first_items(5)
-  plans.push(first)
-  plans.sorted_by(plan => -plan.trip).map(plan => Stage {
-    trip: plan.trip,
-    restore: plan.trip + plan.band,
-    delay: plan.delay,
-    load: 100 + 300 * plan.extra_load,
-  })
+// The interval, and the time of the first sample.
+pub table Recorder | interval: Int | start: Int {
+  each_cycle       | 16_667        | 0
+  fifty_a_second   | 20_000        | 1_700_000_000_000_001
+  ten_a_second     | 100_000       | -250_000
+  each_second      | 1_000_000     | -3_000_000
+  scada            | 4_000_000     | 86_399_999_999
+  each_microsecond | 1             | -2
 }
 
-// One reading a second, apart from the dropouts. There's always at least one.
-pub fn readings_of(stretches: [Stretch]) -> List<Reading> {
-  var readings: List<Reading> = [Reading { second: -3, hertz: 60 }], second = -2
+// The largest loses a watt-hour in a microsecond, so that any slip in a time shows in the report.
+pub table Feeder | watts: Int {
+  city           | 3_600_000_000
+  town           | 3_600_000
+  street         | 260_501
+  lamp           | 1
+}
+
+pub data StagePlan {
+  trip: Level,
+  trip_nudge: Nudge,
+  band: Small,
+  restore_nudge: Nudge,
+  delay: Small,
+  delay_nudge: Nudge,
+  feeder: Feeder,
+}
+
+pub data SettingsPlan { first: StagePlan, others: List<StagePlan>, spare: Small }
+
+// `late` puts the next sample at the very edge of a gap.
+pub type Stretch = hold(Level, Small) | nan | dropout | late(Nudge) | early
+
+pub data Stage { trip: Int, restore: Int, delay: Int, load: Int }
+pub data Settings { system_load: Int, stages: List<Stage> }
+pub data Reading { time: Int, microhertz: Int? }
+pub data Event { time: Int, microhertz: Int, is_shed: Bool, stage: Int, connected: Int }
+pub data Outage { start: Int, end: Int, is_open: Bool }
+pub data Result { events: List<Event>, peak: Int, microjoules: i128, longest: Outage? }
+
+// From 32 to 64 Hz, half floats are this far apart.
+pub const half_step = 31_250
+
+// The half floats from 59.25 Hz up.
+fn microhertz_of(level: Int) -> Int { 59_250_000 + level * half_step }
+
+pub fn settings_of(plan: SettingsPlan, recorder: Recorder) -> Settings {
+  var plans = copy plan.others.first_items(5)
+  plans.push(plan.first)
+  stages = plans.map(stage => {
+    trip = microhertz_of(stage.trip) + stage.trip_nudge
+    Stage {
+      trip,
+      restore: max(trip, microhertz_of(stage.trip + stage.band) + stage.restore_nudge),
+      delay: max(0, stage.delay * recorder.interval + stage.delay_nudge),
+      load: stage.feeder.watts,
+    }
+  })
+
+  Settings {
+    system_load: stages.sum(stage => stage.load) + plan.spare * 500_250,
+    stages: stages.sorted_by(stage => -stage.trip),
+  }
+}
+
+// There's always at least one reading.
+pub fn readings_of(stretches: [Stretch], recorder: Recorder) -> List<Reading> {
+  interval = recorder.interval
+  var readings: List<Reading> = [Reading { time: recorder.start, microhertz: 60_000_000 }]
+  var wait = interval
   for stretch in stretches {
+    var values = List<Int?>()
     match stretch {
-      :hold(level, extra) => for _ in 0..=extra * 2 {
-        // Reach above the highest bands too.
-        readings.push(Reading { second, hertz: if level == 60 { 63 } else { level } })
-        second += 1
-      }
-      :nan => {
-        readings.push(Reading { second, hertz: none })
-        second += 1
-      }
-      :dropout => second += 1
+      // Reach below the lowest thresholds and above the highest bands too.
+      :hold(0, extra) => values.grow_by(1 + extra * 2, microhertz_of(-9))
+      :hold(4, extra) => values.grow_by(1 + extra * 2, microhertz_of(9))
+      :hold(level, extra) => values.grow_by(1 + extra * 2, microhertz_of(level))
+      :nan => values.push(none)
+      :dropout => wait += interval
+      :late(nudge) => wait = max(1, interval * 3 / 2 + nudge)
+      :early => wait = max(1, interval / 3)
+    }
+
+    for microhertz in values {
+      readings.push(Reading { time: readings[readings.size - 1].time + wait, microhertz })
+      wait = interval
     }
   }
 
   readings
 }
 
-// Whether there's a reading that passes the test for each second of the delay that ends now.
-fn has_stayed(readings: [Reading], now: Int, delay: Int, passes: fn(Int) -> Bool) -> Bool {
-  recent = readings.filter(reading => now - delay <= reading.second <= now)
-  recent.size == delay + 1 and recent.all(reading => reading.hertz is some(hertz) and passes(hertz))
+pub fn follows_gap(readings: [Reading], at: Int, interval: Int) -> Bool {
+  at > 0 and readings[at].time - readings[at - 1].time > interval + interval / 2
 }
 
-pub fn replay(stages: [Stage], readings: [Reading]) -> Result {
-  var result = Result { events: [], peak: 0, kilojoules: 0, longest_outage: none }
-  var is_shed = List.filled(stages.size, false), seconds_off = List.filled(stages.size, 0)
-  var connected = system_load
-  for now in readings[0].second..=readings[readings.size - 1].second {
-    // Count the second that has just passed.
-    result.kilojoules += system_load - connected
-    for i in 0..stages.size {
-      seconds_off[i] = if is_shed[i] { seconds_off[i] + 1 } else { 0 }
+// Looks back from the last reading, for one that's `delay` old with nothing amiss since.
+fn has_stayed(readings: [Reading], interval: Int, delay: Int, passes: fn(Int) -> Bool) -> Bool {
+  now = readings[readings.size - 1].time
+  for at in reverse 0..readings.size {
+    microhertz = readings[at].microhertz else return false
+    if not passes(microhertz) { return false }
+    if now - readings[at].time >= delay { return true }
+    if follows_gap(readings, at, interval) { return false }
+  }
+
+  false
+}
+
+pub fn replay(settings: Settings, readings: [Reading], interval: Int) -> Result {
+  stages = settings.stages
+  var result = Result { events: [], peak: 0, microjoules: 0, longest: none }
+  var is_shed = List.filled(stages.size, false), connected = settings.system_load
+  for at, Reading { time, microhertz: reading } in readings {
+    // Count the time that has just passed.
+    if at > 0 {
+      result.microjoules += i128(settings.system_load - connected) * (time - readings[at - 1].time)
     }
 
+    microhertz = reading else continue
     for i, stage in stages {
       if is_shed[i] or is_shed[..i].has(false) { continue }
-      if has_stayed(readings, now, stage.delay, hertz => hertz < stage.trip) {
+      if has_stayed(readings[..at + 1], interval, stage.delay, seen => seen < stage.trip) {
         is_shed[i] = true
         connected -= stage.load
-        result.events.push(Event { second: now, is_shed: true, stage: i + 1, connected })
+        result.events.push(Event { time, microhertz, is_shed: true, stage: i + 1, connected })
       }
     }
 
-    result.peak = max(result.peak, system_load - connected)
-    if is_shed.has(true) {
-      result.longest_outage = max(result.longest_outage else 0, seconds_off.max() else 0)
-    }
+    result.peak = max(result.peak, settings.system_load - connected)
 
     for i, stage in reverse stages {
       if not is_shed[i] or is_shed[i + 1..].has(true) { continue }
-      if has_stayed(readings, now, stage.delay, hertz => hertz > stage.restore) {
+      if has_stayed(readings[..at + 1], interval, stage.delay, seen => seen > stage.restore) {
         is_shed[i] = false
         connected += stage.load
-        result.events.push(Event { second: now, is_shed: false, stage: i + 1, connected })
+        result.events.push(Event { time, microhertz, is_shed: false, stage: i + 1, connected })
       }
     }
   }
 
+  result.longest = outages_of(result.events, readings[readings.size - 1].time)
+    .sorted_by(outage => (outage.start - outage.end, outage.end, outage.is_open))
+    .first()
   result
+}
+
+// Each shed lasts until that stage's next event, or else until `end`.
+fn outages_of(events: [Event], end: Int) -> List<Outage> {
+  var outages = List<Outage>()
+  for at, shed in events {
+    if not shed.is_shed { continue }
+    restore = events[at + 1..].first_where(event => event.stage == shed.stage)
+    outages.push(Outage { start: shed.time, end: restore?.time else end, is_open: restore is none })
+  }
+
+  outages
 }

@@ -1,53 +1,58 @@
-import ./model { StagePlan, Stretch }
+import ./model { Recorder, SettingsPlan, Stretch }
 import ./relay { Relay }
 import ./replay
 import ./settings { Stage }
-import ./units { Delay, Load }
+import ./units { Interval, Load }
 
-fn outcome_of(settings: Settings, samples: [Sample], cut: Size = 0) -> Outcome {
-  var relay = Relay(settings.stages, 1), switches = List<Switch>()
+fn outcome_of(
+  settings: Settings,
+  samples: [Sample],
+  interval: Interval = 1,
+  cut: Size = 0,
+) -> Outcome {
+  var relay = Relay(settings.stages, interval), switches = List<Switch>()
   replay.skip_through(edit relay, samples[..cut], edit switches)
   replay.skip_through(edit relay, samples[cut..], edit switches)
   Outcome.of(settings, switches, samples[samples.size - 1].time)
 }
 
+fn hertz_of(microhertz: Int) -> F64 { F64(microhertz) / 1e6 }
+
 test "the events and totals match the model, wherever the recording is cut in two" (
-  first: StagePlan,
-  others: List<StagePlan>,
+  recorder: Recorder,
+  plan: SettingsPlan,
   stretches: List<Stretch>,
   cut: u16,
 ) {
-  stages = model.stages_of(first, others)
-  readings = model.readings_of(stretches)
-  expected = model.replay(stages, readings)
+  chosen = model.settings_of(plan, recorder)
+  readings = model.readings_of(stretches, recorder)
+  expected = model.replay(chosen, readings, recorder.interval)
 
   settings = Settings {
-    system_load: Load(model.system_load),
-    stages: stages.map(stage => Stage {
-      trip_hz: F64(stage.trip),
-      restore_hz: F64(stage.restore),
-      delay: Delay(stage.delay),
-      load: Load(stage.load),
+    system_load: Kilowatts.units(chosen.system_load),
+    stages: chosen.stages.map(stage => Stage {
+      trip_hz: hertz_of(stage.trip),
+      restore_hz: hertz_of(stage.restore),
+      delay: Seconds.units(stage.delay),
+      load: Kilowatts.units(stage.load),
     }),
   }
 
   samples = readings.map(reading => Sample {
-    time: Time(reading.second),
-    hertz: reading.hertz.map(hertz => F64(hertz)) else F64.nan(),
+    time: Seconds.units(reading.time),
+    hertz: reading.microhertz.map(hertz_of) else F64.nan(),
   })
 
-  outcome = outcome_of(settings, samples, Int(cut) % samples.size)
+  outcome = outcome_of(settings, samples, Seconds.units(recorder.interval), Int(cut) % samples.size)
 
   expect outcome.events.map(
-    event => (event.sample.time.units, event.action is :shed, event.stage, event.connected)
-  )
-    == expected.events.map(
-      event => (event.second * 1_000_000, event.is_shed, event.stage, Kilowatts(event.connected))
-    )
-  expect outcome.peak_shed == Kilowatts(expected.peak)
-  expect outcome.lost_microjoules == i128(expected.kilojoules) * 1_000_000_000
-  expect outcome.longest_outage.map(outage => outage.length())
-    == expected.longest_outage.map(seconds => Seconds(seconds))
+    event => (event.sample.time.units, event.action is :shed, event.stage, event.connected.units)
+  ) == expected.events.map(event => (event.time, event.is_shed, event.stage, event.connected))
+  expect outcome.peak_shed.units == expected.peak
+  expect outcome.lost_microjoules == expected.microjoules
+  expect outcome.longest_outage.map(
+    outage => (outage.start.units, outage.end.units, outage.is_open)
+  ) == expected.longest.map(outage => (outage.start, outage.end, outage.is_open))
 }
 
 fn one_instant_stage(load: Load) -> Settings {
@@ -63,6 +68,13 @@ fn each_second(readings: [F64]) -> List<Sample> {
 
 test "of two outages that are equally long, the first is the longest" {
   outcome = outcome_of(one_instant_stage(5), each_second([58.0, 60.0, 58.0, 60.0]))
+  expect outcome.longest_outage == Outage { start: 0, end: 1, is_open: false }
+}
+
+test "an outage that ends at the last sample comes before an equally long one that's still open" {
+  quick = Stage { trip_hz: 59.0, restore_hz: 59.5, delay: 0, load: 1 }
+  settings = Settings { system_load: 2, stages: [Stage { ..quick, restore_hz: 60.0 }, quick] }
+  outcome = outcome_of(settings, each_second([58.0, 60.0]))
   expect outcome.longest_outage == Outage { start: 0, end: 1, is_open: false }
 }
 
