@@ -1,5 +1,8 @@
 // These tests run the real main on a simulated machine.
+import random
 import server/scenarios { CommandResult, run_command, start_command, write_file }
+import ./model { Recorder, SettingsPlan, StagePlan, Stretch }
+import ./model_text
 
 const two_stages = """
   system load_kw=1000
@@ -97,6 +100,90 @@ test "several candidates are replayed apart, and then compared" with scenarios {
       """
     expect run_command("-i 1 dip two slow stuck") == CommandResult { stdout: dip_report + expected }
   })
+}
+
+test "a missing sample is found by --interval, is counted, and stops a trip" with scenarios {
+  with_tool(() => {
+    write_file("quick", two_stages.replace("delay_s=1", "delay_s=0.3"))
+    expect run_command("-i 0.1 - quick", input: "0,0x5340\n0.1,0x5340\n0.3,0x5340").stdout
+      == "3 samples from 0 s to 0.3 s, 0 without a reading, 1 gap\n\nquick\nNo load was shed.\n"
+  })
+}
+
+test "an outage of one cycle counts in full" with scenarios {
+  with_tool(() => {
+    write_file(
+      "instant",
+      "system load_kw=3600\nstage trip_hz=59.3 restore_hz=59.8 delay_s=0 load_kw=3600",
+    )
+    expect run_command("-i 0.016667 - instant", input: "0,0x5340\n0.016667,0x5380").stdout
+      .contains("Load lost: 3600 kW at the peak, 0.017 kWh in all\n")
+  })
+}
+
+// Runs the command on a recording as text and as binary, and returns the model's report.
+fn expect_model_report(recorder: Recorder, plans: [SettingsPlan], stretches: [Stretch]) -> Text {
+  candidates = plans.map(plan => model.settings_of(plan, recorder))
+  readings = model.readings_of(stretches, recorder)
+  expected = model_text.report(candidates, readings, recorder.interval)
+  with_tool(() => {
+    var arguments = "-i {model_text.short(recorder.interval)} recording"
+    for index, candidate in candidates {
+      write_file(model_text.name_of(index), model_text.settings_file(candidate))
+      arguments.add(" {model_text.name_of(index)}")
+    }
+
+    write_file("recording", model_text.text_recording(readings))
+    printed = run_command(arguments)
+    expect CommandResult { ..printed, stdout: model_text.unaligned(printed.stdout) }
+      == CommandResult { stdout: expected }
+
+    write_file("recording", model_text.binary_recording(readings))
+    expect run_command("--binary {arguments}") == printed
+  })
+
+  expected
+}
+
+test "the command prints the model's report" (
+  recorder: Recorder,
+  plan: SettingsPlan,
+  rival: SettingsPlan?,
+  stretches: List<Stretch>,
+) with scenarios {
+  var plans: List<SettingsPlan> = [plan]
+  if rival is some(other) { plans.push(other) }
+  _ = expect_model_report(recorder, plans, stretches)
+}
+
+// Generated recordings are short, and never fill a block.
+test "the command prints the model's report for a recording of several blocks" with scenarios {
+  var rng = random.new(5)
+  stretches = List<Stretch>.filled_by(1400, _ => match rng.below(20) {
+    0 => :nan
+    1 => :dropout
+    2 => :late(rng.below(3) - 1)
+    3 => :early
+    else => :hold(rng.below(5), rng.below(4))
+  })
+
+  mild = StagePlan {
+    trip: 2,
+    trip_nudge: 0,
+    band: 1,
+    restore_nudge: 0,
+    delay: 3,
+    delay_nudge: 0,
+    feeder: :city,
+  }
+
+  severe = StagePlan { ..mild, trip: 1, delay: 2, delay_nudge: 1, feeder: :street }
+  plans = [
+    SettingsPlan { first: mild, others: [severe], spare: 0 },
+    SettingsPlan { first: StagePlan { ..mild, delay: 1 }, others: [severe, mild], spare: 1 },
+  ]
+  expected = expect_model_report(each(Recorder.all), plans, stretches)
+  expect expected.starts_with("4,") and expected.contains("restore 3")
 }
 
 test "bad input gives its place, and no report" with scenarios {

@@ -1,0 +1,105 @@
+// Writes the model's inputs as the command's files, and its results as the command's report. It
+// calls none of the program's code either.
+import ./model { Reading, Result, Settings }
+
+// Writes a count of millionths or thousandths with all of its places.
+fn fixed(units: Int, places: Int) -> Text {
+  scale = Int(10).pow(places)
+  "{if units < 0 { "-" } else { "" }}{units.abs() / scale}.{(units.abs() % scale).zero_pad(places)}"
+}
+
+pub fn short(units: Int, places: Int = 6) -> Text {
+  var text = fixed(units, places)
+  while text.ends_with("0") { _ = text.pop() }
+  text.trim_suffix(".")
+}
+
+pub fn settings_file(settings: Settings) -> Text {
+  var text = "system load_kw={short(settings.system_load, 3)}\n"
+  for stage in settings.stages {
+    text.add("stage trip_hz={short(stage.trip)} restore_hz={short(stage.restore)} ")
+    text.add("delay_s={short(stage.delay)} load_kw={short(stage.load, 3)}\n")
+  }
+
+  text
+}
+
+// 0x5000 is 32 Hz. A reading with no frequency takes turns at being a NaN and either infinity.
+fn bits_of(reading: Reading, at: Int) -> Int {
+  microhertz = reading.microhertz else return [0x7e00, 0x7c00, 0xfc00][at % 3]
+  0x5000 + (microhertz - 32_000_000) / model.half_step
+}
+
+pub fn text_recording(readings: [Reading]) -> Text {
+  var text = "time,frequency\n"
+  for at, reading in readings {
+    is_empty = reading.microhertz is none and at % 4 == 0
+    frequency = if is_empty { "" } else { "0x{bits_of(reading, at).hex(4)}" }
+    text.add("{short(reading.time)},{frequency}\n")
+  }
+
+  text
+}
+
+pub fn binary_recording(readings: [Reading]) -> List<u8> {
+  var records = List<u8>()
+  for at, reading in readings {
+    records.put_le64(u64.wrap(reading.time))
+    records.put_le16(u16(bits_of(reading, at)))
+  }
+
+  records
+}
+
+pub fn name_of(candidate: Int) -> Text { "plan{candidate}" }
+
+// The report has just one space between columns, so compare it with `unaligned` of the real one.
+pub fn report(candidates: [Settings], readings: [Reading], interval: Int) -> Text {
+  gaps = List.filled_by(readings.size, at => model.follows_gap(readings, at, interval))
+  var text = "{readings.size.with_noun("sample", "samples")} from {short(readings[0].time)} s "
+    + "to {short(readings[readings.size - 1].time)} s, "
+    + "{readings.count(reading => reading.microhertz is none).with_commas()} without a reading, "
+    + "{gaps.count(is_gap => is_gap).with_noun("gap", "gaps")}\n"
+  var comparison = "\nsettings sheds peak (kW) lost (kWh) longest outage (s)\n"
+  for index, settings in candidates {
+    result = model.replay(settings, readings, interval)
+    text.add("\n{name_of(index)}\n{section(result)}")
+    comparison.add("{name_of(index)} {comparison_row(result)}\n")
+  }
+
+  if candidates.size > 1 { text + comparison } else { text }
+}
+
+pub fn unaligned(text: Str) -> Text {
+  text.lines().map(line => line.words().list().join(" ") + "\n").join("")
+}
+
+fn kilowatt_hours(result: Result) -> Text {
+  fixed(Int((result.microjoules + 1_800_000_000) / 3_600_000_000), 3)
+}
+
+fn section(result: Result) -> Text {
+  longest = result.longest else return "No load was shed.\n"
+  var text = "time (s) event stage frequency (Hz) connected (kW)\n"
+  for event in result.events {
+    text.add("{fixed(event.time, 6)} {if event.is_shed { "shed" } else { "restore" }} ")
+    text.add("{event.stage} {fixed(event.microhertz / 10, 5)} {fixed(event.connected, 3)}\n")
+  }
+
+  end = if longest.is_open { "the end of the recording" } else { "{short(longest.end)} s" }
+  text
+    + "Load lost: {short(result.peak, 3)} kW at the peak, {kilowatt_hours(result)} kWh in all\n"
+    + "Longest outage: {short(longest.end - longest.start)} s, "
+    + "from {short(longest.start)} s to {end}\n"
+}
+
+fn comparison_row(result: Result) -> Text {
+  length = match result.longest {
+    some(outage) if outage.is_open => "at least {fixed(outage.end - outage.start, 6)}"
+    some(outage) => fixed(outage.end - outage.start, 6)
+    none => "none"
+  }
+
+  sheds = result.events.count(event => event.is_shed)
+  "{sheds} {fixed(result.peak, 3)} {kilowatt_hours(result)} {length}"
+}
