@@ -6,8 +6,7 @@ import io
 import system
 import ./outcome { Outcome }
 import ./recording { Decoder, Summary, record_size }
-import ./relay { Relay }
-import ./replay { Switch }
+import ./replay { Replay }
 import ./report
 import ./sample { Sample }
 import ./settings { Settings }
@@ -28,7 +27,7 @@ Options is cli.Cli {
 type Files = List<cli.File> where it.size > 0
 
 // One settings file, and how far its replay has come.
-type Candidate { name: Text, settings: Settings, relay: Relay, switches: List<Switch> = [] }
+type Candidate { name: Text, settings: Settings, replay: Replay }
 
 type BadInput { message: Text }
 
@@ -80,17 +79,22 @@ fn read_recording(options: Options, on_block: fn([Sample])) -> Summary {
 fn run(options: Options) -> Text {
   var candidates = options.settings.map(file => {
     chosen = read_settings(file)
-    Candidate { name: file.text(), settings: chosen, relay: Relay(chosen.stages, options.interval) }
-  })
-
-  summary = read_recording(options, block => {
-    for edit candidate in candidates {
-      replay.skip_through(edit candidate.relay, block, edit candidate.switches)
+    Candidate {
+      name: file.text(),
+      settings: chosen,
+      replay: Replay(chosen.stages, options.interval),
     }
   })
 
+  summary = read_recording(options, block => {
+    for edit candidate in candidates { candidate.replay.add(block) }
+  })
+
   outcomes = candidates.map(
-    candidate => (candidate.name, Outcome.of(candidate.settings, candidate.switches, summary.end))
+    candidate => (
+      candidate.name,
+      Outcome.of(candidate.settings, candidate.replay.switches, summary.end),
+    )
   )
   report.text(summary, outcomes)
 }

@@ -1,6 +1,5 @@
 import ./model { Recorder, SettingsPlan, Stretch }
-import ./relay { Relay }
-import ./replay
+import ./replay { Replay }
 import ./settings { Stage }
 import ./units { Interval, Load }
 
@@ -10,10 +9,10 @@ fn outcome_of(
   interval: Interval = 1,
   cut: Size = 0,
 ) -> Outcome {
-  var relay = Relay(settings.stages, interval), switches = List<Switch>()
-  replay.skip_through(edit relay, samples[..cut], edit switches)
-  replay.skip_through(edit relay, samples[cut..], edit switches)
-  Outcome.of(settings, switches, samples[samples.size - 1].time)
+  var run = Replay(settings.stages, interval)
+  run.add(samples[..cut])
+  run.add(samples[cut..])
+  Outcome.of(settings, run.switches, samples[samples.size - 1].time)
 }
 
 fn hertz_of(microhertz: Int) -> F64 { F64(microhertz) / 1e6 }

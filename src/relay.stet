@@ -1,6 +1,7 @@
 // The load-shedding state machine, one sample at a time.
 part proofs/relay_rules
 
+import ./rules { is_in_time_order, is_right_move, stayed_above, stayed_below }
 import ./sample { Sample, is_gap }
 import ./settings { Stage }
 import ./units { Interval, Time }

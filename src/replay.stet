@@ -1,17 +1,102 @@
 // Replays samples through a relay, and lists what it switched.
-import ./relay { Relay }
+part proofs/replay_log
+
+import ./relay { Relay, has_seen, is_step, step_is_right }
+import ./rules { is_in_time_order, is_right_move }
 import ./sample { Sample }
+import ./settings { Stage }
+import ./units { Interval }
 
 // At this sample, the number of shed stages went from `shed_before` to `shed_after`.
 pub data Switch { sample: Sample, shed_before: Size, shed_after: Size }
 
-// A recording can be passed in pieces, with the same relay and list for each.
-pub fn step_through(edit relay: Relay, samples: [Sample], edit switches: List<Switch>) {
-  for sample in samples { step_and_log(edit relay, sample, edit switches) }
+pub spec fn shed_count_after(switches: [Switch]) -> Int {
+  if switches.size == 0 { 0 } else { switches[switches.size - 1].shed_after }
+}
+
+// The list has a switch for just those samples at which the rules call for one, in their order.
+pub spec fn is_right_log(
+  switches: [Switch],
+  history: [Sample],
+  stages: [Stage],
+  interval: Interval,
+) -> Bool {
+  decreases history.size
+
+  sample = history.last() else return switches.size == 0
+  now = shed_count_after(switches)
+  if switches.last() is some(switch) and identical(switch.sample, sample) {
+    earlier = switches[..switches.size - 1]
+    return switch.shed_before == shed_count_after(earlier)
+      and switch.shed_before != now
+      and is_right_move(history, stages, interval, switch.shed_before, now)
+      and is_right_log(earlier, history[..history.size - 1], stages, interval)
+  }
+
+  is_right_move(history, stages, interval, now, now)
+    and is_right_log(switches, history[..history.size - 1], stages, interval)
+}
+
+// `history` is every sample that it has been given, and only proofs keep it.
+pub type Replay {
+  pub readonly relay: Relay,
+  pub readonly switches: List<Switch>,
+  pub readonly history: ProofOnly<List<Sample>>,
+}
+  claim if is_in_time_order(@history) {
+    is_right_log(@switches, @history, @relay.stages, @relay.interval)
+  }
+  claim has_replayed(@relay, @switches, @history)
+
+pub fn Replay.new(take stages: List<Stage>, interval: Interval) -> Replay {
+  claim identical(result.relay.stages, old stages) and result.relay.interval == interval
+  claim result.history.size == 0
+
+  Replay { relay: Relay(stages, interval), switches: [], history: proof_only([]) }
+}
+
+// A recording can be passed in pieces.
+pub fn Replay.add(edit self, samples: [Sample]) {
+  claim identical(@history, old @history + samples)
+  claim identical(@relay.stages, old @relay.stages) and @relay.interval == old @relay.interval
+
+  skip_through(edit @relay, samples, edit @switches, @history)
+  @history = proof_only(@history + samples)
+}
+
+// `earlier` is the samples that came before these.
+fn step_through(
+  edit relay: Relay,
+  samples: [Sample],
+  edit switches: List<Switch>,
+  earlier: ProofOnly<List<Sample>>,
+) {
+  claim identical(relay.stages, old relay.stages) and relay.interval == old relay.interval
+  claim if has_replayed(old relay, old switches, earlier) {
+    has_replayed(relay, switches, earlier + samples)
+  }
+
+  for at, sample in samples {
+    invariant identical(relay.stages, old relay.stages) and relay.interval == old relay.interval
+    invariant if has_replayed(old relay, old switches, earlier) {
+      has_replayed(relay, switches, earlier + samples[..at])
+    }
+
+    spec before = relay
+    spec logged = switches
+    step_and_log(edit relay, sample, edit switches)
+    proof step_keeps_log(before, logged, earlier + samples[..at], sample, relay, switches)
+    prove identical(earlier + samples[..at] + [sample], earlier + samples[..at + 1])
+  }
 }
 
 // The grid is steady nearly all of the time, so this only steps through the disturbances.
-pub fn skip_through(edit relay: Relay, samples: [Sample], edit switches: List<Switch>) {
+fn skip_through(
+  edit relay: Relay,
+  samples: [Sample],
+  edit switches: List<Switch>,
+  _earlier: ProofOnly<List<Sample>>,
+) {
   claim same as step_through
 
   var at: Size = 0

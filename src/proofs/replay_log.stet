@@ -1,0 +1,61 @@
+// The proof that a replay's list of switches is right.
+part of replay
+
+spec fn has_replayed(relay: Relay, switches: [Switch], history: [Sample]) -> Bool {
+  opaque
+
+  if is_in_time_order(history) {
+    has_seen(relay, history)
+      and relay.shed_count == shed_count_after(switches)
+      and is_right_log(switches, history, relay.stages, relay.interval)
+  }
+}
+
+proof fn step_keeps_log(
+  before: Relay,
+  logged: [Switch],
+  history: [Sample],
+  sample: Sample,
+  after: Relay,
+  switches: [Switch],
+) {
+  require is_step(before, sample, after)
+  require if after.shed_count == before.shed_count {
+    identical(switches, logged)
+  } else {
+    identical(
+      switches,
+      logged + [Switch { sample, shed_before: before.shed_count, shed_after: after.shed_count }],
+    )
+  }
+
+  claim if has_replayed(before, logged, history) {
+    has_replayed(after, switches, history + [sample])
+  }
+
+  if has_replayed(before, logged, history) and is_in_time_order(history + [sample]) {
+    prove is_in_time_order(history)
+    prove identical((history + [sample])[..history.size], history)
+    step_is_right(before, history + [sample], after)
+    last_switch_is_past(logged, history, before.stages, before.interval)
+  }
+}
+
+proof fn last_switch_is_past(
+  switches: [Switch],
+  history: [Sample],
+  stages: [Stage],
+  interval: Interval,
+) {
+  require is_right_log(switches, history, stages, interval), is_in_time_order(history)
+  decreases history.size
+  claim if switches.last() is some(switch) {
+    history.size > 0 and switch.sample.time <= history[history.size - 1].time
+  }
+
+  if history.size > 0
+      and switches.last() is some(switch)
+      and not identical(switch.sample, history[history.size - 1]) {
+    last_switch_is_past(switches, history[..history.size - 1], stages, interval)
+  }
+}
