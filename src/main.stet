@@ -4,12 +4,10 @@
 import cli
 import io
 import system
-import ./outcome { Outcome }
-import ./recording { Decoder, Summary, record_size }
-import ./replay { Replay }
+import ./recording { record_size }
 import ./report
-import ./sample { Sample }
 import ./settings { Settings }
+import ./study { Candidate, Study }
 import ./units { Interval }
 
 // Replays recorded grid frequency through underfrequency load-shedding stages.
@@ -26,9 +24,6 @@ Options is cli.Cli {
 
 type Files = List<cli.File> where it.size > 0
 
-// One settings file, and how far its replay has come.
-type Candidate { name: Text, settings: Settings, replay: Replay }
-
 type BadInput { message: Text }
 
 fn read_settings(file: cli.File) -> Settings {
@@ -39,63 +34,47 @@ fn read_settings(file: cli.File) -> Settings {
   }
 }
 
-fn read_lines(take input: io.Reader, name: Str, edit decoder: Decoder, on_block: fn([Sample])) {
+fn read_lines(take input: io.Reader, name: Str, edit study: Study) {
   var line_number = 0
   input.each_line(f: line => {
     line_number += 1
-    decoder.add_line(line, on_block)
+    study.add_line(line)
   }) catch recording.Problem(problem) {
     fail BadInput { message: "{name}: line {line_number}: {problem.message}" }
   }
 }
 
-fn read_records(take input: io.Reader, name: Str, edit decoder: Decoder, on_block: fn([Sample])) {
+fn read_records(take input: io.Reader, name: Str, edit study: Study) {
   {
     while input.fill(record_size) >= record_size {
       size = input.buffered().size / record_size * record_size
-      decoder.add_records(input.buffered()[..size], on_block)
+      study.add_records(input.buffered()[..size])
       input.skip(size)
     }
 
     if not input.buffered().is_empty() { fail recording.Problem.cut_short }
   } catch recording.Problem(problem) {
-    fail BadInput { message: "{name}: record {decoder.seen.samples + 1}: {problem.message}" }
+    fail BadInput { message: "{name}: record {study.decoder.seen.samples + 1}: {problem.message}" }
   }
-}
-
-fn read_recording(options: Options, on_block: fn([Sample])) -> Summary {
-  name = options.recording.file()?.text() else "standard input"
-  input = io.reader_or_stdin(options.recording.path())
-  var decoder = Decoder(options.interval)
-  if options.binary {
-    read_records(input, name, edit decoder, on_block)
-  } else {
-    read_lines(input, name, edit decoder, on_block)
-  }
-
-  decoder.finish(on_block) catch problem { fail BadInput { message: "{name}: {problem.message}" } }
 }
 
 fn run(options: Options) -> Text {
-  var candidates = options.settings.map(file => {
-    chosen = read_settings(file)
-    Candidate {
-      name: file.text(),
-      settings: chosen,
-      replay: Replay(chosen.stages, options.interval),
-    }
-  })
+  candidates =
+    options.settings.map(file => Candidate { name: file.text(), settings: read_settings(file) })
+  var study = Study(candidates, options.interval)
 
-  summary = read_recording(options, block => {
-    for edit candidate in candidates { candidate.replay.add(block) }
-  })
+  name = options.recording.file()?.text() else "standard input"
+  input = io.reader_or_stdin(options.recording.path())
+  if options.binary {
+    read_records(input, name, edit study)
+  } else {
+    read_lines(input, name, edit study)
+  }
 
-  outcomes = candidates.map(
-    candidate => (
-      candidate.name,
-      Outcome.of(candidate.settings, candidate.replay.switches, summary.end),
-    )
-  )
+  (summary, outcomes) = study.finish() catch problem {
+    fail BadInput { message: "{name}: {problem.message}" }
+  }
+
   report.text(summary, outcomes)
 }
 

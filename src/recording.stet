@@ -1,4 +1,5 @@
 // Decodes and checks a recording, and hands its samples on in blocks, so that it can be any length.
+import ./rules { are_apart, is_in_time_order }
 import ./sample { Sample, is_gap }
 import ./units { Interval, Seconds, Time }
 
@@ -23,11 +24,35 @@ pub table Problem | message: Str {
 
 pub data Summary { start: Time, end: Time, samples: Int, without_reading: Int, gaps: Int }
 
-pub type Decoder { interval: Interval, block: List<Sample>, pub readonly seen: Summary }
+pub spec fn is_summary_of(summary: Summary, samples: [Sample], interval: Interval) -> Bool {
+  summary.samples == samples.size
+    and summary.without_reading == samples.count(sample => sample.hertz.is_nan())
+    and summary.gaps == gap_count(samples, interval)
+    and if samples.size > 0 {
+      summary.start == samples[0].time and summary.end == samples[samples.size - 1].time
+    }
+}
+
+spec fn gap_count(samples: [Sample], interval: Interval) -> Int {
+  if samples.size < 2 { return 0 }
+  last = samples.size - 1
+  gap_count(samples[..last], interval)
+    + if are_apart(samples[last - 1], samples[last], interval) { 1 } else { 0 }
+}
+
+// `accepted` is every sample so far, and only proofs keep it. `block` is those not yet handed on.
+pub type Decoder {
+  pub readonly interval: Interval,
+  pub readonly block: List<Sample>,
+  pub readonly seen: Summary,
+  pub readonly accepted: ProofOnly<List<Sample>>,
+}
+  claim is_in_time_order(@accepted)
+  claim is_summary_of(@seen, @accepted, @interval)
 
 pub fn Decoder.new(interval: Interval) -> Decoder {
   seen = Summary { start: 0, end: 0, samples: 0, without_reading: 0, gaps: 0 }
-  Decoder { interval, block: [], seen }
+  Decoder { interval, block: [], seen, accepted: proof_only([]) }
 }
 
 // Takes one line of a text recording.
@@ -68,6 +93,7 @@ inline fn Decoder.add(edit self, sample: Sample, on_block: fn([Sample])) {
   @seen.samples += 1
   if sample.hertz.is_nan() { @seen.without_reading += 1 }
 
+  @accepted = proof_only(@accepted + [sample])
   @block.push(sample)
   if @block.size == block_size {
     on_block(@block)
