@@ -50,6 +50,43 @@ pub type Decoder {
   claim is_in_time_order(@accepted)
   claim is_summary_of(@seen, @accepted, @interval)
 
+// A line that's blank, a comment, or a header before the first sample.
+pub spec fn holds_no_sample(line: [u8], earlier: [Sample]) -> Bool {
+  text = line.trim()
+  text.size == 0 or text[0] == '#' or (earlier.size == 0 and text.starts_with("time"))
+}
+
+pub spec fn comes_after(time: Seconds, earlier: [Sample]) -> Bool {
+  every sample in earlier { sample.time < time }
+}
+
+pub spec fn record_microseconds(records: [u8], index: Int) -> Int {
+  require 0 <= index < records.size / record_size
+
+  Int.wrap(records.load_le64(index * record_size))
+}
+
+pub spec fn is_record(sample: Sample, records: [u8], index: Int) -> Bool {
+  require 0 <= index < records.size / record_size
+
+  sample.time.units == record_microseconds(records, index)
+    and identical(sample, Sample.from_half(sample.time, records.load_le16(index * record_size + 8)))
+}
+
+// `after` is `before`, and then the samples of the first `count` records.
+pub spec fn has_added_records(
+  before: [Sample],
+  records: [u8],
+  count: Int,
+  after: [Sample],
+) -> Bool {
+  count <= records.size / record_size
+    and after.size == before.size + count
+    and 0 <= count
+    and identical(after[..before.size], before)
+    and every index in 0..count { is_record(after[before.size + index], records, index) }
+}
+
 pub fn Decoder.new(interval: Interval) -> Decoder {
   seen = Summary { start: 0, end: 0, samples: 0, without_reading: 0, gaps: 0 }
   Decoder { interval, block: [], seen, accepted: proof_only([]) }
@@ -67,7 +104,10 @@ pub fn Decoder.add_line(edit self, line: [u8], on_block: fn([Sample])) {
 pub fn Decoder.add_records(edit self, records: [u8], on_block: fn([Sample])) {
   require records.size % record_size == 0
 
-  for at in 0..records.size by record_size {
+  for index in 0..records.size / record_size {
+    invariant has_added_records(old @accepted, records, index, @accepted)
+
+    at = index * record_size
     time = Time.of(Seconds.units(Int.wrap(records.load_le64(at)))) else fail Problem.bad_time
     @add(Sample.from_half(time, records.load_le16(at + 8)), on_block)
   }
@@ -101,7 +141,7 @@ inline fn Decoder.add(edit self, sample: Sample, on_block: fn([Sample])) {
   }
 }
 
-fn parse_sample(line: [u8]) -> Sample {
+pub fn parse_sample(line: [u8]) -> Sample {
   tested claim same as parse_any_sample
 
   parse_usual_sample(line) else parse_any_sample(line)

@@ -1,6 +1,8 @@
 // One pass over a recording, which replays it through every candidate's settings.
 import ./outcome { Outcome }
-import ./recording { Decoder, Summary }
+import ./recording {
+  Decoder, Summary, comes_after, has_added_records, holds_no_sample, parse_sample, record_size,
+}
 import ./replay { Replay }
 import ./sample { Sample }
 import ./settings { Settings }
@@ -36,13 +38,34 @@ pub fn Study.new(take candidates: List<Candidate>, interval: Interval) -> Study 
   Study { candidates, decoder: Decoder(interval), replays }
 }
 
+pub spec fn Study.has_setup_of(self, other: Study) -> Bool {
+  identical(@candidates, other.candidates) and @decoder.interval == other.decoder.interval
+}
+
 // Takes one line of a text recording.
 pub fn Study.add_line(edit self, line: [u8]) {
+  claim @has_setup_of(old self)
+
+  // The line's sample is taken once, and is refused only if it's malformed or out of order.
+  spec earlier = old @decoder.accepted
+  claim if holds_no_sample(line, earlier) {
+    succeeds and identical(@decoder.accepted, earlier)
+  } else if parse_sample(line.trim()) returns sample and comes_after(sample.time, earlier) {
+    succeeds and identical(@decoder.accepted, earlier + [sample])
+  } else {
+    fails
+  }
+
   @decoder.add_line(line, block => add_to_each(edit @replays, block))
 }
 
 // Takes some whole records of a binary recording.
 pub fn Study.add_records(edit self, records: [u8]) {
+  claim @has_setup_of(old self)
+  claim if succeeds {
+    has_added_records(old @decoder.accepted, records, records.size / record_size, @decoder.accepted)
+  }
+
   @decoder.add_records(records, block => add_to_each(edit @replays, block))
 }
 
