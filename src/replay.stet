@@ -14,6 +14,14 @@ pub spec fn shed_count_after(switches: [Switch]) -> Int {
   if switches.size == 0 { 0 } else { switches[switches.size - 1].shed_after }
 }
 
+// Each switch starts where the one before left off.
+pub spec fn is_chain(switches: [Switch], stage_count: Int) -> Bool {
+  every i, switch in switches {
+    switch.shed_after <= stage_count
+      and switch.shed_before == if i == 0 { 0 } else { switches[i - 1].shed_after }
+  }
+}
+
 // The list has a switch for just those samples at which the rules call for one, in their order.
 pub spec fn is_right_log(
   switches: [Switch],
@@ -46,6 +54,7 @@ pub type Replay {
   claim if is_in_time_order(@history) {
     is_right_log(@switches, @history, @relay.stages, @relay.interval)
   }
+  claim if is_in_time_order(@history) { is_chain(@switches, @relay.stages.size) }
   claim has_replayed(@relay, @switches, @history)
 
 pub fn Replay.new(take stages: List<Stage>, interval: Interval) -> Replay {

@@ -7,6 +7,7 @@ spec fn has_replayed(relay: Relay, switches: [Switch], history: [Sample]) -> Boo
   if is_in_time_order(history) {
     has_seen(relay, history)
       and relay.shed_count == shed_count_after(switches)
+      and is_chain(switches, relay.stages.size)
       and is_right_log(switches, history, relay.stages, relay.interval)
   }
 }
