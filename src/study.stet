@@ -1,12 +1,16 @@
 // One pass over a recording, which replays it through every candidate's settings.
-import ./outcome { Outcome }
+part proofs/study_events
+
+import ./outcome { Event, Outcome, has_right_loads, is_in_stage_order, lists_switches }
 import ./recording {
-  Decoder, Summary, comes_after, has_added_records, holds_no_sample, parse_sample, record_size,
+  Decoder, Summary, comes_after, has_added_records, holds_no_sample, is_summary_of, parse_sample,
+  record_size,
 }
-import ./replay { Replay }
+import ./replay { Replay, Switch, is_right_log }
+import ./rules { is_in_time_order, stayed_above, stayed_below }
 import ./sample { Sample }
-import ./settings { Settings }
-import ./units { Interval }
+import ./settings { Settings, Stage }
+import ./units { Interval, Time }
 
 // One settings file.
 pub data Candidate { name: Text, settings: Settings }
@@ -71,14 +75,82 @@ pub fn Study.add_records(edit self, records: [u8]) {
 
 // Returns each candidate's name and outcome.
 pub fn Study.finish(take self) -> (Summary, List<(Text, Outcome)>) {
+  spec samples = old @decoder.accepted
+  spec interval = old @decoder.interval
+  claim fails == (samples.size == 0)
+  claim if succeeds { is_summary_of(result.0, samples, interval) }
+  claim if succeeds {
+    result.1.size == old @candidates.size and every i, candidate in old @candidates {
+      result.1[i].0 == candidate.name
+        and is_right_outcome(result.1[i].1, candidate.settings, samples, interval)
+    }
+  }
+
   Study { candidates, decoder, replays: unfinished } = take self
   var replays = unfinished
   summary = decoder.finish(block => add_to_each(edit replays, block))
   outcomes = List.filled_by(
     candidates.size,
-    i => (candidates[i].name, Outcome.of(candidates[i].settings, replays[i].switches, summary.end)),
+    i => (candidates[i].name, outcome_of(candidates[i].settings, replays[i], summary.end)),
   )
   (summary, outcomes)
+}
+
+// All that's proved of an outcome, for a recording with these samples.
+spec fn is_right_outcome(
+  outcome: Outcome,
+  settings: Settings,
+  samples: [Sample],
+  interval: Interval,
+) -> Bool {
+  opaque
+
+  events = outcome.events
+  (any switches: List<Switch> {
+    is_right_log(switches, samples, settings.stages, interval) and lists_switches(events, switches)
+  })
+    and (every event in events { has_cause(event, samples, settings.stages, interval) })
+    and never_goes_back(events)
+    and is_in_stage_order(events)
+    and has_right_loads(events, settings)
+}
+
+// Nobody is cut off, or put back on a weak grid, without cause. This doesn't go by the switches.
+spec fn has_cause(event: Event, samples: [Sample], stages: [Stage], interval: Interval) -> Bool {
+  any at in 0..samples.size { is_caused_at(event, samples, at, stages, interval) }
+}
+
+spec fn is_caused_at(
+  event: Event,
+  samples: [Sample],
+  at: Int,
+  stages: [Stage],
+  interval: Interval,
+) -> Bool {
+  opaque
+
+  0 <= at < samples.size
+    and identical(event.sample, samples[at])
+    and 1 <= event.stage <= stages.size
+    and match event.action {
+      :shed => stayed_below(samples[..at + 1], stages[event.stage - 1], interval)
+      :restore => stayed_above(samples[..at + 1], stages[event.stage - 1], interval)
+    }
+}
+
+spec fn never_goes_back(events: [Event]) -> Bool {
+  every i in 1..events.size { events[i - 1].sample.time <= events[i].sample.time }
+}
+
+fn outcome_of(settings: Settings, replay: Replay, end: Time) -> Outcome {
+  proved require is_in_time_order(replay.history), identical(replay.relay.stages, settings.stages)
+  claim is_right_outcome(result, settings, replay.history, replay.relay.interval)
+
+  outcome = Outcome.of(settings, replay.switches, end)
+  proof events_have_causes(
+    outcome.events, replay.switches, replay.history, settings.stages, replay.relay.interval,
+  )
+  outcome
 }
 
 fn add_to_each(edit replays: List<Replay>, block: [Sample]) {

@@ -1,0 +1,55 @@
+// The proof that a right list of switches gives events that each have a cause.
+part of study
+
+proof fn events_have_causes(
+  events: [Event],
+  switches: [Switch],
+  history: [Sample],
+  stages: [Stage],
+  interval: Interval,
+) {
+  require is_in_time_order(history)
+  require is_right_log(switches, history, stages, interval), lists_switches(events, switches)
+  decreases history.size
+  claim every event in events { has_cause(event, history, stages, interval) }
+  claim if events.size > 0 {
+    history.size > 0 and events[events.size - 1].sample.time <= history[history.size - 1].time
+  }
+
+  claim never_goes_back(events)
+
+  sample = history.last() else return
+  earlier = history[..history.size - 1]
+  prove is_in_time_order(earlier)
+  if switches.last() is some(switch) and identical(switch.sample, sample) {
+    first = events.size - (switch.shed_after - switch.shed_before).abs()
+    events_have_causes(events[..first], switches[..switches.size - 1], earlier, stages, interval)
+    prove every i in 0..first { has_cause(events[i], history, stages, interval) } by {
+      cause_remains(events[i], history, stages, interval)
+    }
+
+    prove identical(history[..history.size], history)
+    prove every i in first..events.size {
+      is_caused_at(events[i], history, history.size - 1, stages, interval)
+    }
+  } else {
+    events_have_causes(events, switches, earlier, stages, interval)
+    prove every event in events { has_cause(event, history, stages, interval) } by {
+      cause_remains(event, history, stages, interval)
+    }
+  }
+}
+
+proof fn cause_remains(event: Event, history: [Sample], stages: [Stage], interval: Interval) {
+  require history.size > 0, has_cause(event, history[..history.size - 1], stages, interval)
+  claim has_cause(event, history, stages, interval)
+
+  earlier = history[..history.size - 1]
+  prove every at in 0..earlier.size {
+    if is_caused_at(event, earlier, at, stages, interval) {
+      is_caused_at(event, history, at, stages, interval)
+    }
+  } by {
+    prove identical(earlier[..at + 1], history[..at + 1])
+  }
+}
