@@ -1,7 +1,9 @@
 // What a replay meant for the customers: each stage's sheds and restores, and their totals.
+part proofs/outcome_totals
+
 import ./replay { Switch, is_chain, shed_count_after }
 import ./sample { Sample }
-import ./settings { Settings }
+import ./settings { Settings, Stage }
 import ./units { Kilowatts, Seconds, Time }
 
 pub type Action = shed | restore
@@ -75,12 +77,81 @@ spec fn is_part_of(event: Event, switch: Switch, position: Int) -> Bool {
     }
 }
 
+// The totals are those of the listed events, in a recording that runs until `end`.
+pub spec fn has_right_totals(outcome: Outcome, settings: Settings, end: Time) -> Bool {
+  is_peak(outcome.peak_shed, outcome.events, settings)
+    and outcome.lost_microjoules == lost_until(outcome.events, settings, end.units)
+    and is_first_longest(outcome.longest_outage, outages(outcome.events, end))
+}
+
+spec fn load_off(event: Event, settings: Settings) -> Int {
+  settings.system_load.units - event.connected.units
+}
+
+spec fn is_peak(peak: Kilowatts, events: [Event], settings: Settings) -> Bool {
+  (every event in events { load_off(event, settings) <= peak.units })
+    and if events.size == 0 {
+      peak == 0
+    } else {
+      any event in events { load_off(event, settings) == peak.units }
+    }
+}
+
+// The load that each event leaves off, times the microseconds until the next event or `time`.
+spec fn lost_until(events: [Event], settings: Settings, time: Int) -> Int {
+  decreases events.size
+
+  event = events.last() else return 0
+  lost_until(events[..events.size - 1], settings, event.sample.time.units)
+    + load_off(event, settings) * (time - event.sample.time.units)
+}
+
+// Each restore ends an outage, and then each stage that's still shed has one that's open.
+spec fn outages(events: [Event], end: Time) -> [Outage] {
+  closed_outages(events) + open_outages(events, left_shed(events), end)
+}
+
+spec fn open_outages(events: [Event], count: Int, end: Time) -> [Outage] {
+  decreases count
+
+  if count <= 0 { return [] }
+  open_outages(events, count - 1, end)
+    + [Outage { start: last_shed_time(events, count), end, is_open: true }]
+}
+
+spec fn closed_outages(events: [Event]) -> [Outage] {
+  event = events.last() else return []
+  earlier = events[..events.size - 1]
+  if event.action is :shed { return closed_outages(earlier) }
+  start = last_shed_time(earlier, event.stage)
+  closed_outages(earlier) + [Outage { start, end: event.sample.time, is_open: false }]
+}
+
+// By the order of the events, this is only asked of a stage that has been shed.
+spec fn last_shed_time(events: [Event], stage: Int) -> Time {
+  event = events.last() else return 0
+  if event.action is :shed and event.stage == stage { return event.sample.time }
+  last_shed_time(events[..events.size - 1], stage)
+}
+
+spec fn is_first_longest(longest: Outage?, all: [Outage]) -> Bool {
+  opaque
+
+  chosen = longest else return all.size == 0
+  (every other in all { other.end - other.start <= chosen.end - chosen.start })
+    and any at in 0..all.size {
+      all[at] == chosen
+        and every i in 0..at { all[i].end - all[i].start < chosen.end - chosen.start }
+    }
+}
+
 // `end` is the time of the recording's last sample.
 pub fn Outcome.of(settings: Settings, switches: [Switch], end: Time) -> Outcome {
   proved require is_chain(switches, settings.stages.size)
   claim lists_switches(result.events, switches)
   claim is_in_stage_order(result.events)
   claim has_right_loads(result.events, settings)
+  claim has_right_totals(result, settings, end)
 
   var tally = Tally {
     settings,
@@ -109,6 +180,11 @@ type Tally { settings: Settings, outcome: Outcome, connected: Kilowatts, shed_ti
   claim @connected.units == load_left(@settings, @shed_times.size)
   claim is_in_stage_order(@outcome.events)
   claim has_right_loads(@outcome.events, @settings)
+  claim is_peak(@outcome.peak_shed, @outcome.events, @settings)
+  claim @outcome.lost_microjoules + lost_while_open(@settings.stages, @shed_times, 0)
+    == lost_until(@outcome.events, @settings, 0)
+  claim every i, start in @shed_times { start == last_shed_time(@outcome.events, i + 1) }
+  claim is_first_longest(@outcome.longest_outage, closed_outages(@outcome.events))
 
 fn Tally.add(edit self, switch: Switch) {
   proved require switch.shed_before == @shed_times.size, switch.shed_after <= @settings.stages.size
@@ -140,28 +216,48 @@ spec fn has_added_events(before: [Event], switch: Switch, count: Int, after: [Ev
 fn Tally.shed(edit self, sample: Sample) {
   proved require @shed_times.size < @settings.stages.size
 
+  proof loss_at(self, sample.time.units)
   index = @shed_times.size
   @connected -= @settings.stages[index].load
   @shed_times.push(sample.time)
   @outcome.peak_shed = max(@outcome.peak_shed, @settings.system_load - @connected)
   @outcome.events.push(Event { sample, action: :shed, stage: index + 1, connected: @connected })
+  prove identical(@outcome.events[..@outcome.events.size - 1], old @outcome.events)
+  proof open_loss_grows(@settings.stages, @shed_times, sample.time.units)
 }
 
 fn Tally.restore(edit self, sample: Sample) {
   proved require @shed_times.size > 0
 
+  proof loss_at(self, sample.time.units)
   start = @shed_times.pop() else panic("a stage is shed before it's restored")
   index = @shed_times.size
   load = @settings.stages[index].load
   @connected += load
   @outcome.add_outage(load, Outage { start, end: sample.time, is_open: false })
   @outcome.events.push(Event { sample, action: :restore, stage: index + 1, connected: @connected })
+  prove identical(@outcome.events[..@outcome.events.size - 1], old @outcome.events)
+  proof open_loss_grows(@settings.stages, @shed_times, sample.time.units)
 }
 
 fn Tally.finish(take self, end: Time) -> Outcome {
-  var outcome = take @outcome
-  for index, start in @shed_times {
-    outcome.add_outage(@settings.stages[index].load, Outage { start, end, is_open: true })
+  claim identical(result.events, old @outcome.events)
+  claim has_right_totals(result, old @settings, end)
+
+  proof loss_at(self, end.units)
+  spec closed = @outcome
+  Tally { settings, outcome: unfinished, shed_times, .. } = take self
+  var outcome = unfinished
+  for index, start in shed_times {
+    invariant identical(outcome.events, closed.events) and outcome.peak_shed == closed.peak_shed
+    invariant outcome.lost_microjoules
+      == closed.lost_microjoules + lost_while_open(settings.stages, shed_times[..index], end.units)
+    invariant is_first_longest(
+      outcome.longest_outage,
+      closed_outages(outcome.events) + open_outages(outcome.events, index, end),
+    )
+
+    outcome.add_outage(settings.stages[index].load, Outage { start, end, is_open: true })
   }
 
   outcome

@@ -1,7 +1,9 @@
 // One pass over a recording, which replays it through every candidate's settings.
 part proofs/study_events
 
-import ./outcome { Event, Outcome, has_right_loads, is_in_stage_order, lists_switches }
+import ./outcome {
+  Event, Outcome, has_right_loads, has_right_totals, is_in_stage_order, lists_switches,
+}
 import ./recording {
   Decoder, Summary, comes_after, has_added_records, holds_no_sample, is_summary_of, parse_sample,
   record_size,
@@ -113,6 +115,8 @@ spec fn is_right_outcome(
     and never_goes_back(events)
     and is_in_stage_order(events)
     and has_right_loads(events, settings)
+    and samples.size > 0
+    and has_right_totals(outcome, settings, samples[samples.size - 1].time)
 }
 
 // Nobody is cut off, or put back on a weak grid, without cause. This doesn't go by the switches.
@@ -144,6 +148,7 @@ spec fn never_goes_back(events: [Event]) -> Bool {
 
 fn outcome_of(settings: Settings, replay: Replay, end: Time) -> Outcome {
   proved require is_in_time_order(replay.history), identical(replay.relay.stages, settings.stages)
+  proved require replay.history.last()?.time == end
   claim is_right_outcome(result, settings, replay.history, replay.relay.interval)
 
   outcome = Outcome.of(settings, replay.switches, end)
