@@ -21,6 +21,10 @@ pub spec fn is_in_stage_order(events: [Event]) -> Bool {
   }
 }
 
+pub spec fn never_goes_back(events: [Event]) -> Bool {
+  every i in 1..events.size { events[i - 1].sample.time <= events[i].sample.time }
+}
+
 // The watts that are still on while the first `count` stages are shed.
 spec fn load_left(settings: Settings, count: Int) -> Int {
   require 0 <= count <= settings.stages.size

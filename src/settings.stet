@@ -7,7 +7,8 @@ pub data Stage { trip_hz: F64, restore_hz: F64, delay: Delay, load: Load }
 
 // The stages are in the order that they shed.
 pub data Settings { system_load: Load, stages: List<Stage> }
-  where every i in 1..stages.size { stages[i].trip_hz <= stages[i - 1].trip_hz }
+  where every i in 1..stages.size { stages[i].trip_hz <= stages[i - 1].trip_hz },
+    stages.sum(stage => i128(stage.load.units)) <= system_load.units
 
 pub data SettingsError { line_number: Int?, message: Text }
 

@@ -3,6 +3,7 @@ part proofs/study_events
 
 import ./outcome {
   Event, Outcome, has_right_loads, has_right_totals, is_in_stage_order, lists_switches,
+  never_goes_back, totals_are_bounded,
 }
 import ./recording {
   Decoder, Summary, comes_after, has_added_records, holds_no_sample, is_summary_of, parse_sample,
@@ -117,6 +118,17 @@ spec fn is_right_outcome(
     and has_right_loads(events, settings)
     and samples.size > 0
     and has_right_totals(outcome, settings, samples[samples.size - 1].time)
+    and is_possible(outcome, settings, samples)
+}
+
+// No load or energy is negative, or is more than the whole system has over the whole recording.
+spec fn is_possible(outcome: Outcome, settings: Settings, samples: [Sample]) -> Bool {
+  require samples.size > 0
+
+  microseconds = samples[samples.size - 1].time.units - samples[0].time.units
+  (every event in outcome.events { 0 <= event.connected <= settings.system_load })
+    and 0 <= outcome.peak_shed <= settings.system_load
+    and 0 <= outcome.lost_microjoules <= settings.system_load.units * microseconds
 }
 
 // Nobody is cut off, or put back on a weak grid, without cause. This doesn't go by the switches.
@@ -142,10 +154,6 @@ spec fn is_caused_at(
     }
 }
 
-spec fn never_goes_back(events: [Event]) -> Bool {
-  every i in 1..events.size { events[i - 1].sample.time <= events[i].sample.time }
-}
-
 fn outcome_of(settings: Settings, replay: Replay, end: Time) -> Outcome {
   proved require is_in_time_order(replay.history), identical(replay.relay.stages, settings.stages)
   proved require replay.history.last()?.time == end
@@ -155,6 +163,7 @@ fn outcome_of(settings: Settings, replay: Replay, end: Time) -> Outcome {
   proof events_have_causes(
     outcome.events, replay.switches, replay.history, settings.stages, replay.relay.interval,
   )
+  proof totals_are_bounded(outcome, settings, replay.history[0].time, end)
   outcome
 }
 

@@ -32,3 +32,37 @@ proof fn loss_at(tally: Tally, time: Int) {
 
   open_loss_grows(tally.settings.stages, tally.shed_times, time)
 }
+
+pub proof fn totals_are_bounded(outcome: Outcome, settings: Settings, start: Time, end: Time) {
+  require has_right_loads(outcome.events, settings), has_right_totals(outcome, settings, end)
+  require never_goes_back(outcome.events), start <= end
+  require every event in outcome.events { start <= event.sample.time <= end }
+  claim every event in outcome.events { 0 <= event.connected <= settings.system_load }
+  claim 0 <= outcome.peak_shed <= settings.system_load
+  claim 0 <= outcome.lost_microjoules <= settings.system_load.units * (end.units - start.units)
+
+  prove every event in outcome.events { 0 <= event.connected <= settings.system_load } by {
+    load_left_is_bounded(settings, event.shed_after())
+  }
+
+  loss_is_bounded(outcome.events, settings, start.units, end.units)
+}
+
+proof fn load_left_is_bounded(settings: Settings, count: Int) {
+  require 0 <= count <= settings.stages.size
+  claim 0 <= load_left(settings, count) <= settings.system_load.units
+}
+
+proof fn loss_is_bounded(events: [Event], settings: Settings, start: Int, end: Int) {
+  require never_goes_back(events), start <= end
+  require every event in events {
+    0 <= event.connected <= settings.system_load and start <= event.sample.time.units
+  }
+
+  require if events.last() is some(event) { event.sample.time.units <= end }
+  decreases events.size
+  claim 0 <= lost_until(events, settings, end) <= settings.system_load.units * (end - start)
+
+  event = events.last() else return
+  loss_is_bounded(events[..events.size - 1], settings, start, event.sample.time.units)
+}
