@@ -59,6 +59,26 @@ fn read_records(take input: io.Reader, name: Str, edit study: Study) {
 }
 
 fn run(options: Options) -> Text {
+  // The study is of the interval that was asked for, with a candidate for each file.
+  claim before Study.finish(finished) {
+    finished.decoder.interval == options.interval
+      and finished.candidates.size == options.settings.size
+  }
+
+  // The text is the report of that study.
+  claim if succeeds {
+    any Study.finish returned findings { result == report.text(findings.0, findings.1) }
+  }
+
+  // Nothing that was refused, or couldn't be read, is passed over.
+  claim if succeeds {
+    settings.parse never failed
+      and Study.add_line never failed
+      and Study.add_records never failed
+      and io.Reader.each_line never failed
+      and io.Reader.fill never failed
+  }
+
   candidates =
     options.settings.map(file => Candidate { name: file.text(), settings: read_settings(file) })
   var study = Study(candidates, options.interval)
@@ -83,6 +103,14 @@ fn report_error(exit_code: u8, message: Str) -> u8 {
 }
 
 fn main() -> u8 {
+  // Only a finished report is written, and a failure never exits with 0.
+  claim before io.write_stdout(bytes) {
+    any run returned text { bytes == text.bytes }
+  }
+
+  claim if run failed _ { result != 0 }
+  claim if io.write_stdout failed _ { result != 0 }
+
   options = cli.read<Options>("shedder") catch e { return cli.report(e) }
   text = run(options) catch failure {
     return match failure {

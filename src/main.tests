@@ -232,6 +232,19 @@ test "a bad binary record is refused by its number" with scenarios {
   })
 }
 
+test "a mistake gives no report, even after a block with a shed has been replayed" with scenarios {
+  good = each(2047, 2048, 2049)
+  seconds = List.filled_by(good + 9, at => if at == good { at - 1 } else { at })
+  problem = "the time isn't later than that of the sample before"
+  with_tool(() => {
+    expect run_command("-i 1 - two", input: seconds.map(second => "{second},0x5350").join("\n"))
+      == refused(1, "standard input: line {good + 1}: {problem}")
+    records = seconds.flat_map(second => record(second * 1_000_000, 0x5350))
+    expect run_command("--binary -i 1 - two", input: records)
+      == refused(1, "standard input: record {good + 1}: {problem}")
+  })
+}
+
 test "a wrong command line or a missing file exits with 2" with scenarios {
   with_tool(() => {
     expect run_command("-i 1 x two") == refused(2, "x: no such file or folder")
