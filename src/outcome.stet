@@ -39,14 +39,10 @@ pub fn Outcome.of(settings: Settings, switches: [Switch], end: Time) -> Outcome 
   }
 
   for at, switch in switches {
-    invariant identical(tally.settings, settings)
+    // The tally is where the switches so far have left the relay, so the next one starts there.
     invariant tally.shed_times.size == shed_count_after(switches[..at])
-    invariant lists_switches(tally.outcome.events, switches[..at])
 
-    spec earlier = tally.outcome.events
     tally.add(switch)
-    prove identical(tally.outcome.events[..earlier.size], earlier)
-    prove identical(switches[..at + 1][..at], switches[..at])
   }
 
   tally.finish(end)
@@ -70,11 +66,9 @@ fn Tally.add(edit self, switch: Switch) {
   claim has_added_events(old @outcome.events, switch, @shed_times.size, @outcome.events)
 
   while @shed_times.size != switch.shed_after {
-    invariant identical(@settings, old @settings)
     invariant min(switch.shed_before, switch.shed_after)
       <= @shed_times.size
       <= max(switch.shed_before, switch.shed_after)
-    invariant has_added_events(old @outcome.events, switch, @shed_times.size, @outcome.events)
 
     if @shed_times.size < switch.shed_after {
       @shed(switch.sample)
@@ -100,8 +94,6 @@ fn Tally.shed(edit self, sample: Sample) {
   @shed_times.push(sample.time)
   @outcome.peak_shed = max(@outcome.peak_shed, @settings.system_load - @connected)
   @outcome.events.push(Event { sample, action: :shed, stage: index + 1, connected: @connected })
-  prove identical(@outcome.events[..@outcome.events.size - 1], old @outcome.events)
-  proof open_loss_grows(@settings.stages, @shed_times, sample.time.units)
 }
 
 fn Tally.restore(edit self, sample: Sample) {

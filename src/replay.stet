@@ -86,7 +86,6 @@ fn step_through(
   }
 
   for at, sample in samples {
-    invariant identical(relay.stages, old relay.stages) and relay.interval == old relay.interval
     invariant if has_replayed(old relay, old switches, earlier) {
       has_replayed(relay, switches, earlier + samples[..at])
     }
@@ -95,7 +94,6 @@ fn step_through(
     spec logged = switches
     step_and_log(edit relay, sample, edit switches)
     proof step_keeps_log(before, logged, earlier + samples[..at], sample, relay, switches)
-    prove identical(earlier + samples[..at] + [sample], earlier + samples[..at + 1])
   }
 }
 

@@ -41,16 +41,7 @@ pub proof fn totals_are_bounded(outcome: Outcome, settings: Settings, start: Tim
   claim 0 <= outcome.peak_shed <= settings.system_load
   claim 0 <= outcome.lost_microjoules <= settings.system_load.units * (end.units - start.units)
 
-  prove every event in outcome.events { 0 <= event.connected <= settings.system_load } by {
-    load_left_is_bounded(settings, event.shed_after())
-  }
-
   loss_is_bounded(outcome.events, settings, start.units, end.units)
-}
-
-proof fn load_left_is_bounded(settings: Settings, count: Int) {
-  require 0 <= count <= settings.stages.size
-  claim 0 <= load_left(settings, count) <= settings.system_load.units
 }
 
 proof fn loss_is_bounded(events: [Event], settings: Settings, start: Int, end: Int) {

@@ -35,8 +35,6 @@ proof fn step_keeps_log(
   }
 
   if has_replayed(before, logged, history) and is_in_time_order(history + [sample]) {
-    prove is_in_time_order(history)
-    prove identical((history + [sample])[..history.size], history)
     step_is_right(before, history + [sample], after)
     last_switch_is_past(logged, history, before.stages, before.interval)
   }

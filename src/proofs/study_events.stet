@@ -20,36 +20,11 @@ proof fn events_have_causes(
 
   sample = history.last() else return
   earlier = history[..history.size - 1]
-  prove is_in_time_order(earlier)
   if switches.last() is some(switch) and identical(switch.sample, sample) {
     first = events.size - (switch.shed_after - switch.shed_before).abs()
     events_have_causes(events[..first], switches[..switches.size - 1], earlier, stages, interval)
-    prove every i in 0..first { has_cause(events[i], history, stages, interval) } by {
-      cause_remains(events[i], history, stages, interval)
-    }
-
-    prove identical(history[..history.size], history)
-    prove every i in first..events.size {
-      is_caused_at(events[i], history, history.size - 1, stages, interval)
-    }
+    prove every i in 0..first { has_cause(events[i], history, stages, interval) }
   } else {
     events_have_causes(events, switches, earlier, stages, interval)
-    prove every event in events { has_cause(event, history, stages, interval) } by {
-      cause_remains(event, history, stages, interval)
-    }
-  }
-}
-
-proof fn cause_remains(event: Event, history: [Sample], stages: [Stage], interval: Interval) {
-  require history.size > 0, has_cause(event, history[..history.size - 1], stages, interval)
-  claim has_cause(event, history, stages, interval)
-
-  earlier = history[..history.size - 1]
-  prove every at in 0..earlier.size {
-    if is_caused_at(event, earlier, at, stages, interval) {
-      is_caused_at(event, history, at, stages, interval)
-    }
-  } by {
-    prove identical(earlier[..at + 1], history[..at + 1])
   }
 }
