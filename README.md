@@ -70,22 +70,41 @@ with the recording, but the report is held until the end, at about 330 bytes for
 
 ## What's proved
 
-These hold for the state machine, for any stages and any samples in time order
-(src/proofs/relay_rules.stet and src/relay.stet):
+These hold for any settings and any recording, from the decoded samples to the events and totals that
+are handed to the report. They're claimed of the code that the command runs (src/study.stet), in the
+terms of src/rules.stet and src/outcome_rules.stet.
 
+- Every candidate is replayed through each accepted sample once and in time order, with its own stages
+  and the `--interval` that was given.
 - A stage trips only after the frequency has stayed below its threshold for its delay, and restores
   only after it has stayed above its band for its delay, with no dip, NaN or gap in between.
 - A stage whose turn it is switches as soon as that's so.
 - A NaN or a gap resets every timer, and nothing switches at a NaN.
-- The step for a sample never allocates, frees or panics.
+- The events are all of those sheds and restores and no others, in time order. Each sheds the mildest
+  stage that's connected or restores the most severe one that's shed, and has the load that's left on.
+- The peak, the energy before it's rounded and the longest outage are exactly those of the events. No
+  load or energy is negative, or more than the whole system has over the whole recording.
+- The first and last times, and the counts of samples, gaps and samples without a reading, are right.
+- A line that parses adds its sample, unless it's out of order. That, or any other line but a blank
+  one, a comment or a header, is refused. Binary records that are accepted add a sample each.
+- No report is written once a settings file, a line or a record has been refused, or a read of the
+  recording has failed, and the exit code isn't 0 (src/main.stet).
+- The relay's step for a sample never allocates, frees or panics (src/relay.stet).
 - Skipping steady stretches gives the same state and the same switches as stepping through every
   sample (src/replay.stet).
 
-The order of the stages needs no proof, since the state is just how many of the first ones are shed.
+Apart from that step, the proofs are about runs that finish, and don't rule out a panic.
 
 ## What's only tested
 
-- Turning the state machine's steps into the listed events and totals, against an independent model.
+- The report's text, and its rounding of energy. All that the command prints is compared with an
+  independent model's report, for text and binary recordings with intervals from 1 µs to 4 s, with
+  jitter, and with thresholds and delays that are just on or off a sample's.
+- Reading the files: that each line and record reaches the decoder, that each candidate has its own
+  file's settings, and that a binary recording which stops partway through a record is refused.
+- What the text of a setting or a sample means, which texts are malformed, and that good binary records
+  are accepted. The shortcut for the usual line is tested against the general parser.
 - Decoding half floats, for all 65,536 of them.
-- Reading settings and recordings, refusing malformed ones, and the report's text. That times
-  increase is checked for each sample as it's read.
+
+That the stages go from mild to severe, have bands the right way up and drop no more than the system's
+load is checked at run time, and the proofs rely on that check.

@@ -65,7 +65,8 @@ fn run(options: Options) -> Text {
       and finished.candidates.size == options.settings.size
   }
 
-  // The text is the report of that study.
+  // The text is the report of that study, and nothing is printed on the way.
+  claim never uses Console
   claim if succeeds {
     any Study.finish returned findings { result == report.text(findings.0, findings.1) }
   }
