@@ -102,6 +102,33 @@ test "several candidates are replayed apart, and then compared" with scenarios {
   })
 }
 
+test "a candidate that leaves load shed doesn't look like one that restores it" with scenarios {
+  with_tool(() => {
+    // Both stages shed at 1 s. At the last sample, `stuck` restores only its second.
+    write_file("stuck", two_stages.replace("delay_s=2", "delay_s=1"))
+    write_file("back", two_stages.replace("delay_s=2", "delay_s=1").replace("59.8", "59.6"))
+    lines = run_command("-i 1 - stuck back", input: "0,0x5350\n1,0x5350\n2,0x5376\n3,0x5376").stdout
+      .lines()
+      .map(line => "{line}")
+    expect lines.last_items(2) == [
+      "stuck         2    360.500       0.200   at least 2.000000",
+      "back          2    360.500       0.200            2.000000",
+    ]
+    expect lines.filter(line => line.starts_with("Longest")) == [
+      "Longest outage: 2 s, from 1 s to 3 s, but load is still shed at the end",
+      "Longest outage: 2 s, from 1 s to 3 s",
+    ]
+  })
+}
+
+test "an outage that has only just begun may yet be the longest" with scenarios {
+  with_tool(() => {
+    printed = run_command("-i 1 - two two", input: dip + "\n13,0x5360\n14,0x5360").stdout
+    expect printed.ends_with("two           3    360.500       0.784  at least 10.000000\n")
+    expect printed.contains("10 s, from 2 s to 12 s, but load is still shed at the end\n")
+  })
+}
+
 test "a missing sample is found by --interval, is counted, and stops a trip" with scenarios {
   with_tool(() => {
     write_file("quick", two_stages.replace("delay_s=1", "delay_s=0.3"))
