@@ -183,6 +183,29 @@ test "the command prints the model's report" (
   _ = expect_model_report(recorder, plans, stretches)
 }
 
+// This doesn't use the model's answers. It asks the command what happens once the grid recovers.
+test "the report warns just when recording for longer would have changed it" (
+  recorder: Recorder,
+  plan: SettingsPlan,
+  stretches: List<Stretch>,
+) with scenarios {
+  recovery: List<Stretch> = [:hold(4, 3)]
+  with_tool(() => {
+    write_file("plan", model_text.settings_file(model.settings_of(plan, recorder)))
+    reports = [stretches, stretches + recovery].map(
+      played => run_command(
+        "-i {model_text.short(recorder.interval)} - plan plan",
+        input: model_text.text_recording(model.readings_of(played, recorder)),
+      ).stdout
+    )
+
+    // The first line is about the recording itself.
+    changes = reports[0].cut('\n').1 != reports[1].cut('\n').1
+    expect reports[0].contains("at least") == changes
+    expect reports[0].contains("the end") == changes
+  })
+}
+
 // Generated recordings are short, and never fill a block.
 test "the command prints the model's report for a recording of several blocks" with scenarios {
   var rng = random.new(5)
