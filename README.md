@@ -38,6 +38,9 @@ That prints:
     examples/fast.settings         4   4200.000       8.767            8.800000
     examples/patient.settings      2   2400.000       5.400            8.800000
 
+If a stage is still shed when the recording ends, the totals count up to the last sample. The line on
+the longest outage then says so, and the comparison gives it as "at least".
+
 It exits with 0 after a report, 1 for a mistake in a recording or a settings file, 2 for a wrong
 command line or a file that can't be read, and 3 if the report can't be written.
 

@@ -44,7 +44,14 @@ pub data Settings { system_load: Int, stages: List<Stage> }
 pub data Reading { time: Int, microhertz: Int? }
 pub data Event { time: Int, microhertz: Int, is_shed: Bool, stage: Int, connected: Int }
 pub data Outage { start: Int, end: Int, is_open: Bool }
-pub data Result { events: List<Event>, peak: Int, microjoules: i128, longest: Outage? }
+
+pub data Result {
+  events: List<Event>,
+  peak: Int,
+  microjoules: i128,
+  longest: Outage?,
+  left_off: Int,
+}
 
 // From 32 to 64 Hz, half floats are this far apart.
 pub const half_step = 31_250
@@ -117,7 +124,7 @@ fn has_stayed(readings: [Reading], interval: Int, delay: Int, passes: fn(Int) ->
 
 pub fn replay(settings: Settings, readings: [Reading], interval: Int) -> Result {
   stages = settings.stages
-  var result = Result { events: [], peak: 0, microjoules: 0, longest: none }
+  var result = Result { events: [], peak: 0, microjoules: 0, longest: none, left_off: 0 }
   var is_shed = List.filled(stages.size, false), connected = settings.system_load
   for at, Reading { time, microhertz: reading } in readings {
     // Count the time that has just passed.
@@ -147,6 +154,7 @@ pub fn replay(settings: Settings, readings: [Reading], interval: Int) -> Result 
     }
   }
 
+  result.left_off = settings.system_load - connected
   result.longest = outages_of(result.events, readings[readings.size - 1].time)
     .sorted_by(outage => (outage.start - outage.end, outage.end, outage.is_open))
     .first()

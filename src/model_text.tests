@@ -87,15 +87,17 @@ fn section(result: Result) -> Text {
   }
 
   end = if longest.is_open { "the end of the recording" } else { "{short(longest.end)} s" }
+  is_hidden = result.left_off > 0 and not longest.is_open
   text
     + "Load lost: {short(result.peak, 3)} kW at the peak, {kilowatt_hours(result)} kWh in all\n"
     + "Longest outage: {short(longest.end - longest.start)} s, "
-    + "from {short(longest.start)} s to {end}\n"
+    + "from {short(longest.start)} s to {end}"
+    + if is_hidden { ", but load is still shed at the end\n" } else { "\n" }
 }
 
 fn comparison_row(result: Result) -> Text {
   length = match result.longest {
-    some(outage) if outage.is_open => "at least {fixed(outage.end - outage.start, 6)}"
+    some(outage) if result.left_off > 0 => "at least {fixed(outage.end - outage.start, 6)}"
     some(outage) => fixed(outage.end - outage.start, 6)
     none => "none"
   }

@@ -23,6 +23,11 @@ pub data Outcome {
   longest_outage: Outage? = none,
 }
 
+// Then the totals are only those so far. Stage 1 is the last to restore.
+pub fn Outcome.ends_with_load_shed(self) -> Bool {
+  @events.last() is some(event) and (event.action is :shed or event.stage > 1)
+}
+
 // `end` is the time of the recording's last sample.
 pub fn Outcome.of(settings: Settings, switches: [Switch], end: Time) -> Outcome {
   proved require is_chain(switches, settings.stages.size)

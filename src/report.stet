@@ -27,7 +27,7 @@ fn events_and_totals(outcome: Outcome) -> Text {
   longest = outcome.longest_outage else return "No load was shed.\n"
   event_table(outcome.events)
     + "Load lost: {kilowatts(outcome.peak_shed)} at the peak, {lost_kwh(outcome)} kWh in all\n"
-    + "Longest outage: {outage_text(longest)}\n"
+    + "Longest outage: {outage_text(longest, outcome.ends_with_load_shed())}\n"
 }
 
 fn event_table(events: [Event]) -> Text {
@@ -47,7 +47,7 @@ fn comparison_table(outcomes: [(Text, Outcome)]) -> Text {
   for (name, outcome) in outcomes {
     sheds = outcome.events.count(event => event.action is :shed)
     longest = match outcome.longest_outage {
-      some(outage) if outage.is_open => "at least {outage.length()}"
+      some(outage) if outcome.ends_with_load_shed() => "at least {outage.length()}"
       some(outage) => "{outage.length()}"
       none => "none"
     }
@@ -58,8 +58,15 @@ fn comparison_table(outcomes: [(Text, Outcome)]) -> Text {
   unicode.format_table(rows, [:left, :right, :right, :right, :right])
 }
 
-fn outage_text(outage: Outage) -> Text {
-  end = if outage.is_open { "the end of the recording" } else { seconds(outage.end) }
+fn outage_text(outage: Outage, ends_with_load_shed: Bool) -> Text {
+  end = if outage.is_open {
+    "the end of the recording"
+  } else if ends_with_load_shed {
+    "{seconds(outage.end)}, but load is still shed at the end"
+  } else {
+    seconds(outage.end)
+  }
+
   "{seconds(outage.length())}, from {seconds(outage.start)} to {end}"
 }
 
