@@ -247,6 +247,33 @@ test "bad input gives its place, and no report" with scenarios {
   })
 }
 
+const lone_cr = "there's a CR inside the line, and only LF or CR LF can end one"
+
+test "a lone CR can't hide samples in a header or a comment" with scenarios {
+  first = each("time,frequency", "# Feeder 7")
+  with_tool(() => {
+    expect run_command("-i 1 - two", input: "{first}\r0,0x5350\r1,0x5350\r2,\n3,0x5380\n")
+      == refused(1, "standard input: line 1: {lone_cr}")
+  })
+}
+
+test "a lone CR can't hide a stage in a comment" with scenarios {
+  with_tool(() => {
+    write_file("mixed", two_stages.replace("load_kw=100\n", "load_kw=100 # mild\r"))
+    expect run_command("-i 1 dip mixed") == refused(1, "mixed: line 2: {lone_cr}")
+  })
+}
+
+test "a line that ends in a reading isn't a header" with scenarios {
+  first = each("time,frequency0,0x5350", "time=0, 0x5350")
+  with_tool(() => {
+    expect run_command("-i 1 - two", input: "{first}\n1,0x5350\n") == refused(
+      1,
+      "standard input: line 1: the time must be seconds from -1e12 to 1e12, with at most 6 decimals",
+    )
+  })
+}
+
 fn record(microseconds: Int, bits: u16) -> List<u8> {
   concat([u64.wrap(microseconds).le_bytes(), bits.le_bytes()])
 }
