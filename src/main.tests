@@ -274,6 +274,49 @@ test "a line that ends in a reading isn't a header" with scenarios {
   })
 }
 
+type LineEnd = lf | cr_lf | cr | cr_cr_lf
+type Layout { end: LineEnd, comment_end: LineEnd? }
+
+table text_of(end: LineEnd) -> Str {
+  :lf       => "\n"
+  :cr_lf    => "\r\n"
+  :cr       => "\r"
+  :cr_cr_lf => "\r\r\n"
+}
+
+// Gives the first lines other ends, and puts a comment after some of them.
+fn laid_out(text: Str, layouts: [Layout]) -> Text {
+  var result = ""
+  for index, line in text.lines() {
+    layout = layouts.get(index) else Layout { end: :lf, comment_end: none }
+    result.add("{line}{text_of(layout.end)}")
+    if layout.comment_end is some(end) { result.add("# a note{text_of(end)}") }
+  }
+
+  result
+}
+
+test "comments and line ends never change a report, though a lone CR may be refused" (
+  layouts: List<Layout>,
+  in_settings: Bool,
+) with scenarios {
+  has_lone_cr = layouts.any(layout => layout.end is :cr or layout.comment_end == LineEnd.cr)
+  with_tool(() => {
+    if in_settings {
+      write_file("two", laid_out(two_stages, layouts))
+    } else {
+      write_file("dip", laid_out(dip, layouts))
+    }
+
+    printed = run_command("-i 1 dip two")
+    if has_lone_cr and printed.exit_code != 0 {
+      expect printed.exit_code == 1 and printed.stdout == ""
+    } else {
+      expect printed == CommandResult { stdout: dip_report }
+    }
+  })
+}
+
 fn record(microseconds: Int, bits: u16) -> List<u8> {
   concat([u64.wrap(microseconds).le_bytes(), bits.le_bytes()])
 }

@@ -50,10 +50,17 @@ pub type Decoder {
   claim is_in_time_order(@accepted)
   claim is_summary_of(@seen, @accepted, @interval)
 
-// A line that's blank, a comment, or a header before the first sample.
+// A line that's blank, a comment, or a header before the first sample. No other line hides in it.
 pub spec fn holds_no_sample(line: [u8], earlier: [Sample]) -> Bool {
   text = line.trim()
-  text.size == 0 or text[0] == '#' or (earlier.size == 0 and text.starts_with("time"))
+  is_header = earlier.size == 0 and text.starts_with("time") and not ends_in_reading(text)
+  not text.has('\r') and (text.size == 0 or text[0] == '#' or is_header)
+}
+
+spec fn ends_in_reading(text: [u8]) -> Bool {
+  text.size >= 6
+    and text[text.size - 6..].starts_with("0x")
+    and text[text.size - 4..].parse_digits(16) is not none
 }
 
 pub spec fn comes_after(time: Seconds, earlier: [Sample]) -> Bool {
