@@ -40,5 +40,7 @@
 - Times, delays and frequencies have at most 6 decimals, and loads at most 3. A finer number is
   refused and never rounded. Times are within 1e12 s of zero, and may be negative.
 - A recording is refused if it has no samples, or a time isn't later than the one before.
-- A text recording may have blank lines, lines that begin with `#`, and before its first sample a
-  header that begins with `time`.
+- A text recording may have blank lines, lines that begin with `#`, and before its first sample header
+  lines, which begin with `time` and don't end in a reading such as `0x5380`.
+- Lines of a recording or of settings end in LF or CR LF. A line with a CR inside it is refused, even
+  if it's a comment or a header.

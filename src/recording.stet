@@ -15,6 +15,7 @@ const last_digit_microseconds = [1_000_000, 100_000, 10_000, 1000, 100, 10, 1]
 
 pub table Problem | message: Str {
   bad_line        | "expected a time, a comma and a half float's bits, as in 12.5,0x5380"
+  lone_cr         | "there's a CR inside the line, and only LF or CR LF can end one"
   bad_time        | "the time must be seconds from -1e12 to 1e12, with at most 6 decimals"
   bad_bits        | "the frequency must be empty, or 0x and four hex digits"
   out_of_order    | "the time isn't later than that of the sample before"
@@ -102,9 +103,16 @@ pub fn Decoder.new(interval: Interval) -> Decoder {
 // Takes one line of a text recording.
 pub fn Decoder.add_line(edit self, line: [u8], on_block: fn([Sample])) {
   text = line.trim()
-  is_header = @seen.samples == 0 and text.starts_with("time")
-  if text.is_empty() or text[0] == '#' or is_header { return }
+  is_header = @seen.samples == 0 and looks_like_header(text)
+
+  // An editor may show what follows a CR as another line, so that's left for the parser to refuse.
+  if (text.is_empty() or text[0] == '#' or is_header) and not text.has('\r') { return }
   @add(parse_sample(text), on_block)
+}
+
+// A line that ends in a reading is a malformed sample, or a header that has run into one.
+fn looks_like_header(text: [u8]) -> Bool {
+  text.starts_with("time") and parse_bits(text.last_items("0x5380".size)) is none
 }
 
 // Takes some whole records of a binary recording.
@@ -169,6 +177,7 @@ fn parse_usual_sample(line: [u8]) -> Sample? {
 }
 
 fn parse_any_sample(line: [u8]) -> Sample {
+  if line.has('\r') { fail Problem.lone_cr }
   (time_field, some(rest)) = line.cut(',') else fail Problem.bad_line
   time = parse_time(time_field.trim()) else fail Problem.bad_time
   bits_field = rest.trim()

@@ -21,6 +21,12 @@ type Hertz = Decimal(6)
 pub fn parse(text: Str) -> Settings {
   var system_load: Load? = none, stages = List<Stage>()
   for index, line in text.trim_prefix("\u{feff}").lines() {
+    // An editor may show what follows a CR as another line, which a comment would swallow.
+    if line.trim().has('\r') {
+      message = "there's a CR inside the line, and only LF or CR LF can end one"
+      fail SettingsError { line_number: index + 1, message }
+    }
+
     words = line.cut('#').0.words().list()
     keyword = words.first() else continue
     {
