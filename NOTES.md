@@ -8,9 +8,23 @@
    an earlier one is *connected*.
 2. **Should a severe stage wait for a milder one that has a longer delay?** Here it waits, since that
    is the only way to keep both the order and each stage's own delay. Independent relays in the field
-   wouldn't wait, so for such settings the replay sheds later than they would.
+   wouldn't wait, so for such settings the replay sheds later than they would, or not at all. With a
+   59.5 Hz, 10 s stage added to examples/fast.settings, the example's dip sheds nothing.
 3. **Is "the load lost" power or energy?** The report gives both: the most load that was off at once,
    and the energy that wasn't served.
+4. **Should an `--interval` that doesn't fit the recording be refused?** It's trusted. Too short, every
+   step is a gap, so no stage with a delay trips: the example at `--interval 0.05` says "No load was
+   shed", and only its count of gaps warns. Too long, missing samples go unnoticed. The command could
+   refuse a recording whose usual step is far from the interval.
+5. **Is 0 Hz a reading?** Zero and negative frequencies are taken as they're recorded, so a recorder
+   that writes 0 when it loses the signal sheds every stage. They could count as no reading.
+6. **Should a long gap count as an outage?** A shed stage stays shed through it. If a recording joins
+   two events a month apart, and the first ends with load shed, the month is in the totals. Gaps could
+   be left out of them, or a long one could reconnect every stage.
+7. **Must a text file end with a line end?** It needn't, so a recording that's cut just after a comma
+   is accepted, and so are settings that are cut inside their last number (`load_kw=18` for 1800).
+   Asking for one would catch both, and refuse some handwritten files. A cut between two lines or
+   records can't be detected either way.
 
 ## Rules that must always hold
 1. A stage trips only after the frequency has stayed below its threshold for its own delay.
@@ -30,7 +44,6 @@
 - A stage's timer runs while it waits for its turn, so several stages can switch at one sample.
 - The sample after a gap counts as usual, and can start a timer.
 - Every stage is connected when a recording starts.
-- Zero and negative frequencies are taken as they're recorded.
 - A shed stage stays shed through NaNs and gaps, and that time counts toward the totals.
 - An outage is one stage's time from its shed to its restore, or else to the last sample. Of equally
   long ones, the one that ended first is reported, and one that is still open comes last.

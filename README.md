@@ -66,7 +66,9 @@ both little-endian.
 
 `--interval` is the recorder's time between samples. A sample is missing wherever two are more than
 one and a half intervals apart, which the report counts as a gap. A gap, a NaN, an infinity or an
-empty frequency resets every timer. If nearly every sample is a gap, the interval is too short.
+empty frequency resets every timer. The interval isn't checked against the recording. If it's too
+short, every sample follows a gap and no delay ever passes. If it's too long, missing samples go
+unnoticed.
 
 A week at 50 samples a second takes about a second as text, or 0.2 s as binary. Memory doesn't grow
 with the recording, but the report is held until the end, at about 330 bytes for each event.
@@ -92,7 +94,8 @@ terms of src/rules.stet and src/outcome_rules.stet.
   one, a comment or a header, is refused. Binary records that are accepted add a sample each.
 - No report is written once a settings file, a line or a record has been refused, or a read of the
   recording has failed, and the exit code isn't 0 (src/main.stet).
-- The relay's step for a sample never allocates, frees or panics (src/relay.stet).
+- The relay's step for a sample never allocates, frees or panics (src/relay.stet). Adding a shed or a
+  restore to the list afterward may allocate.
 - Skipping steady stretches gives the same state and the same switches as stepping through every
   sample (src/replay.stet).
 
@@ -103,10 +106,12 @@ Apart from that step, the proofs are about runs that finish, and don't rule out 
 - The report's text, and its rounding of energy. All that the command prints is compared with an
   independent model's report, for text and binary recordings with intervals from 1 µs to 4 s, with
   jitter, and with thresholds and delays that are just on or off a sample's.
+- That the report says so when load is still shed at the end, and only then.
 - Reading the files: that each line and record reaches the decoder, that each candidate has its own
   file's settings, and that a binary recording which stops partway through a record is refused.
 - What the text of a setting or a sample means, which texts are malformed, and that good binary records
   are accepted. The shortcut for the usual line is tested against the general parser.
+- That comments and line ends don't change what a file means.
 - Decoding half floats, for all 65,536 of them.
 
 That the stages go from mild to severe, have bands the right way up and drop no more than the system's
