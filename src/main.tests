@@ -3,6 +3,7 @@ import random
 import server/scenarios { CommandResult, run_command, start_command, write_file }
 import ./model { Recorder, SettingsPlan, StagePlan, Stretch }
 import ./model_text
+import ./units { Seconds }
 
 const two_stages = """
   system load_kw=1000
@@ -399,6 +400,38 @@ test "the report warns just when recording for longer would have changed it" (
   })
 }
 
+// The earliest time at which a report says that a stage was shed or held back.
+fn first_mention(printed: Str, stage: Int) -> Seconds? {
+  printed.lines()
+    .filter_map(line => match line.words().list() {
+      [time, "shed", number, ..] if number == "{stage}" => Seconds.read(time)
+      ["Stage", number, .., time, "s."] if number == "{stage}" => Seconds.read(time)
+      else => none
+    })
+    .min()
+}
+
+// This doesn't use the model's answers either. A stage that's replayed alone waits for no other.
+test "each stage is first shed or held back just when an independent relay would trip" (
+  recorder: Recorder,
+  plan: SettingsPlan,
+  stretches: List<Stretch>,
+) with scenarios {
+  chosen = model.settings_of(plan, recorder)
+  arguments = "-i {model_text.short(recorder.interval)} recording plan"
+  with_tool(() => {
+    write_file("recording", model_text.text_recording(model.readings_of(stretches, recorder)))
+    write_file("plan", model_text.settings_file(chosen))
+    together = run_command(arguments)
+    expect together.exit_code == 0
+    for index, stage in chosen.stages {
+      write_file("plan", model_text.settings_file(model.Settings { ..chosen, stages: [stage] }))
+      alone = run_command(arguments)
+      expect first_mention(together.stdout, index + 1) == first_mention(alone.stdout, 1)
+    }
+  })
+}
+
 // Generated recordings are short, and never fill a block.
 test "the command prints the model's report for a recording of several blocks" with scenarios {
   var rng = random.new(5)
@@ -427,6 +460,7 @@ test "the command prints the model's report for a recording of several blocks" w
   ]
   expected = expect_model_report(each(Recorder.all), plans, stretches)
   expect expected.starts_with("4,") and expected.contains("restore 3")
+  expect expected.contains("held back by")
 }
 
 test "bad input gives its place, and no report" with scenarios {

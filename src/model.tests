@@ -45,12 +45,16 @@ pub data Reading { time: Int, microhertz: Int? }
 pub data Event { time: Int, microhertz: Int, is_shed: Bool, stage: Int, connected: Int }
 pub data Outage { start: Int, end: Int, is_open: Bool }
 
+// There's one for every reading at which a stage is held back.
+pub data Hold { time: Int, stage: Int }
+
 pub data Result {
   events: List<Event>,
   peak: Int,
   microjoules: i128,
   longest: Outage?,
   left_off: Int,
+  holds: List<Hold>,
 }
 
 // From 32 to 64 Hz, half floats are this far apart.
@@ -124,7 +128,7 @@ fn has_stayed(readings: [Reading], interval: Int, delay: Int, passes: fn(Int) ->
 
 pub fn replay(settings: Settings, readings: [Reading], interval: Int) -> Result {
   stages = settings.stages
-  var result = Result { events: [], peak: 0, microjoules: 0, longest: none, left_off: 0 }
+  var result = Result { events: [], peak: 0, microjoules: 0, longest: none, left_off: 0, holds: [] }
   var is_shed = List.filled(stages.size, false), connected = settings.system_load
   for at, Reading { time, microhertz: reading } in readings {
     // Count the time that has just passed.
@@ -143,6 +147,13 @@ pub fn replay(settings: Settings, readings: [Reading], interval: Int) -> Result 
     }
 
     result.peak = max(result.peak, settings.system_load - connected)
+
+    for i, stage in stages {
+      if is_shed[i] { continue }
+      if has_stayed(readings[..at + 1], interval, stage.delay, seen => seen < stage.trip) {
+        result.holds.push(Hold { time, stage: i + 1 })
+      }
+    }
 
     for i, stage in reverse stages {
       if not is_shed[i] or is_shed[i + 1..].has(true) { continue }

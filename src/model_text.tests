@@ -60,11 +60,12 @@ pub fn report(candidates: [Settings], readings: [Reading], interval: Int) -> Tex
     + "to {short(readings[readings.size - 1].time)} s, "
     + "{readings.count(reading => reading.microhertz is none).with_commas()} without a reading, "
     + "{gaps.count(is_gap => is_gap).with_noun("gap", "gaps")}\n"
-  var comparison = "\nsettings sheds peak (kW) lost (kWh) longest outage (s)\n"
+  var comparison = "\nsettings sheds peak (kW) lost (kWh) longest outage (s) stages held back\n"
   for index, settings in candidates {
     result = model.replay(settings, readings, interval)
-    text.add("\n{name_of(index)}\n{section(result)}")
-    comparison.add("{name_of(index)} {comparison_row(result)}\n")
+    held = held_back_lines(result, settings.stages.size)
+    text.add("\n{name_of(index)}\n{section(result)}{held.join("")}")
+    comparison.add("{name_of(index)} {comparison_row(result)} {held.size}\n")
   }
 
   if candidates.size > 1 { text + comparison } else { text }
@@ -93,6 +94,16 @@ fn section(result: Result) -> Text {
     + "Longest outage: {short(longest.end - longest.start)} s, "
     + "from {short(longest.start)} s to {end}"
     + if is_hidden { ", but load is still shed at the end\n" } else { "\n" }
+}
+
+fn held_back_lines(result: Result, stage_count: Int) -> List<Text> {
+  var lines = List<Text>()
+  for stage in 1..=stage_count {
+    first = result.holds.first_where(hold => hold.stage == stage) else continue
+    lines.push("Stage {stage} was held back by a milder stage, first at {short(first.time)} s.\n")
+  }
+
+  lines
 }
 
 fn comparison_row(result: Result) -> Text {
