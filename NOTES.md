@@ -6,10 +6,6 @@
    one is shed". The two halves conflict: once stage 1 has shed alone, stage 2 is connected while an
    earlier stage is shed. The program follows the first half, so a later stage is never *shed* while
    an earlier one is *connected*.
-2. **Should a severe stage wait for a milder one that has a longer delay?** Here it waits, since that
-   is the only way to keep both the order and each stage's own delay. Independent relays in the field
-   wouldn't wait, so for such settings the replay sheds later than they would, or not at all. With a
-   59.5 Hz, 10 s stage added to examples/fast.settings, the example's dip sheds nothing.
 3. **Is "the load lost" power or energy?** The report gives both: the most load that was off at once,
    and the energy that wasn't served.
 4. **Should an `--interval` that doesn't fit the recording be refused?** It's trusted. Too short, every
@@ -36,12 +32,16 @@
 5. A stage that has waited out its delay, and whose turn it is, switches at that very sample.
 6. The report lists every shed and restore, and its totals are those of the events that it lists.
 7. A malformed recording or settings file is refused, and never gives a report that looks complete.
+8. The report names every stage that was held back, at the first sample where it was, and no other
+   stage.
 
 ## Other rules
 - A sample that's exactly on `trip_hz` or `restore_hz` is inside the band.
 - A delay runs from the first sample that's past the threshold, and the stage switches at the first
   sample that's at least that much later. With a delay of 0, that's the same sample.
 - A stage's timer runs while it waits for its turn, so several stages can switch at one sample.
+- Being held back is judged after a sample's sheds, so a stage that sheds at the very sample where
+  its delay passes isn't held back. Nor is one that waits to restore. The lines go in stage order.
 - The sample after a gap counts as usual, and can start a timer.
 - Every stage is connected when a recording starts.
 - A shed stage stays shed through NaNs and gaps, and that time counts toward the totals.

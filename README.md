@@ -34,9 +34,9 @@ That prints:
     Load lost: 2400 kW at the peak, 5.400 kWh in all
     Longest outage: 8.8 s, from 2.9 s to 11.7 s
 
-    settings                   sheds  peak (kW)  lost (kWh)  longest outage (s)
-    examples/fast.settings         4   4200.000       8.767            8.800000
-    examples/patient.settings      2   2400.000       5.400            8.800000
+    settings                   sheds  peak (kW)  lost (kWh)  longest outage (s)  stages held back
+    examples/fast.settings         4   4200.000       8.767            8.800000                 0
+    examples/patient.settings      2   2400.000       5.400            8.800000                 0
 
 If a stage is still shed when the recording ends, the totals count up to the last sample. The line on
 the longest outage then says so, and the comparison gives it as "at least".
@@ -54,6 +54,12 @@ command line or a file that can't be read, and 3 if the report can't be written.
 A stage sheds once the frequency has been below `trip_hz` for `delay_s`, and restores once it has been
 above `restore_hz` for `delay_s`. Between the two is its restore band, where nothing changes. Stages
 shed in the file's order and restore in reverse, and one whose delay has passed waits for its turn.
+
+A stage is *held back* if it has waited out its delay below `trip_hz`, but stays connected because a
+milder one hasn't shed. An independent relay would have tripped then. After a candidate's totals, the
+report has a line for each such stage, even if it shed later, and the comparison counts them:
+
+    Stage 2 was held back by a milder stage, first at 1.7 s.
 
 From 32 to 64 Hz, half floats are 0.03125 Hz apart, so thresholds closer than that may act alike.
 

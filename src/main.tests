@@ -91,6 +91,7 @@ test "several candidates are replayed apart, and then compared" with scenarios {
 
       slow
       No load was shed.
+      Stage 2 was held back by a milder stage, first at 4 s.
 
       stuck
       time (s)  event  stage  frequency (Hz)  connected (kW)
@@ -99,10 +100,10 @@ test "several candidates are replayed apart, and then compared" with scenarios {
       Load lost: 360.5 kW at the peak, 0.857 kWh in all
       Longest outage: 10 s, from 2 s to the end of the recording
 
-      settings  sheds  peak (kW)  lost (kWh)  longest outage (s)
-      two           2    360.500       0.784           10.000000
-      slow          0      0.000       0.000                none
-      stuck         2    360.500       0.857  at least 10.000000
+      settings  sheds  peak (kW)  lost (kWh)  longest outage (s)  stages held back
+      two           2    360.500       0.784           10.000000                 0
+      slow          0      0.000       0.000                none                 1
+      stuck         2    360.500       0.857  at least 10.000000                 0
 
       """
     expect run_command("-i 1 dip two slow stuck") == CommandResult { stdout: dip_report + expected }
@@ -118,8 +119,8 @@ test "a candidate that leaves load shed doesn't look like one that restores it" 
       .lines()
       .map(line => "{line}")
     expect lines.last_items(2) == [
-      "stuck         2    360.500       0.200   at least 2.000000",
-      "back          2    360.500       0.200            2.000000",
+      "stuck         2    360.500       0.200   at least 2.000000                 0",
+      "back          2    360.500       0.200            2.000000                 0",
     ]
     expect lines.filter(line => line.starts_with("Longest")) == [
       "Longest outage: 2 s, from 1 s to 3 s, but load is still shed at the end",
@@ -131,7 +132,9 @@ test "a candidate that leaves load shed doesn't look like one that restores it" 
 test "an outage that has only just begun may yet be the longest" with scenarios {
   with_tool(() => {
     printed = run_command("-i 1 - two two", input: dip + "\n13,0x5360\n14,0x5360").stdout
-    expect printed.ends_with("two           3    360.500       0.784  at least 10.000000\n")
+    expect printed.ends_with(
+      "two           3    360.500       0.784  at least 10.000000                 0\n"
+    )
     expect printed.contains("10 s, from 2 s to 12 s, but load is still shed at the end\n")
   })
 }

@@ -21,6 +21,7 @@ pub data Outcome {
   peak_shed: Kilowatts = 0,
   lost_microjoules: i128 = 0,  // Watts times microseconds, so that the sum is exact.
   longest_outage: Outage? = none,
+  first_held_back: List<Time?> = [],  // For each stage, or none if it never was.
 }
 
 // Then the totals are only those so far. Stage 1 is the last to restore.
@@ -29,7 +30,12 @@ pub fn Outcome.ends_with_load_shed(self) -> Bool {
 }
 
 // `end` is the time of the recording's last sample.
-pub fn Outcome.of(settings: Settings, switches: [Switch], end: Time) -> Outcome {
+pub fn Outcome.of(
+  settings: Settings,
+  switches: [Switch],
+  first_held_back: [Time?],
+  end: Time,
+) -> Outcome {
   proved require is_chain(switches, settings.stages.size)
   claim lists_switches(result.events, switches)
   claim is_in_stage_order(result.events)
@@ -50,7 +56,7 @@ pub fn Outcome.of(settings: Settings, switches: [Switch], end: Time) -> Outcome 
     tally.add(switch)
   }
 
-  tally.finish(end)
+  Outcome { ..tally.finish(end), first_held_back }
 }
 
 // The outcome so far. `shed_times` says when each of the stages that are now shed went off.

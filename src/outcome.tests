@@ -12,7 +12,7 @@ fn outcome_of(
   var run = Replay(settings.stages, interval)
   run.add(samples[..cut])
   run.add(samples[cut..])
-  Outcome.of(settings, run.switches, samples[samples.size - 1].time)
+  Outcome.of(settings, run.switches, run.relay.first_held_back, samples[samples.size - 1].time)
 }
 
 fn hertz_of(microhertz: Int) -> F64 { F64(microhertz) / 1e6 }
@@ -52,6 +52,10 @@ test "the events and totals match the model, wherever the recording is cut in tw
   expect outcome.longest_outage.map(
     outage => (outage.start.units, outage.end.units, outage.is_open)
   ) == expected.longest.map(outage => (outage.start, outage.end, outage.is_open))
+  expect outcome.first_held_back.map(first => first?.units) == List.filled_by(
+    chosen.stages.size,
+    index => expected.holds.first_where(hold => hold.stage == index + 1)?.time,
+  )
 }
 
 fn one_instant_stage(load: Load) -> Settings {

@@ -14,14 +14,16 @@ pub type Relay {
   pub readonly stages: List<Stage>,
   pub readonly interval: Interval,
   pub readonly shed_count: Size,
+  pub readonly first_held_back: List<Time?>,  // For each stage, or none if it never has been.
   timers: List<Time?>,
   last_time: Time?,
-} where timers.size == stages.size, shed_count <= stages.size
+} where timers.size == stages.size, first_held_back.size == stages.size, shed_count <= stages.size
 
 // Every stage starts out connected.
 pub fn Relay.new(take stages: List<Stage>, interval: Interval) -> Relay {
   timers = List<Time?>.filled(stages.size, none)
-  Relay { stages, interval, shed_count: 0, timers, last_time: none }
+  first_held_back = List<Time?>.filled(stages.size, none)
+  Relay { stages, interval, shed_count: 0, first_held_back, timers, last_time: none }
 }
 
 pub fn Relay.step(edit self, sample: Sample) {
@@ -42,6 +44,7 @@ pub fn Relay.step(edit self, sample: Sample) {
 
   @run_timers(sample)
   @shed_due_stages(sample.time)
+  @note_held_back_stages(sample.time)
   @restore_due_stages(sample.time)
 }
 
@@ -73,6 +76,13 @@ fn Relay.shed_due_stages(edit self, now: Time) {
   while @shed_count < @stages.size and @is_due(@shed_count, now) {
     @timers[@shed_count] = none
     @shed_count += 1
+  }
+}
+
+// After the sheds, a connected stage that's still due is waiting for a milder one.
+fn Relay.note_held_back_stages(edit self, now: Time) {
+  for index in @shed_count..@stages.size {
+    if @is_due(index, now) and @first_held_back[index] is none { @first_held_back[index] = now }
   }
 }
 

@@ -12,6 +12,7 @@ pub fn text(summary: Summary, outcomes: [(Text, Outcome)]) -> Text {
   var report = recording_line(summary)
   for (name, outcome) in outcomes {
     report.add("\n{printf.replace_control_chars(name)}\n{events_and_totals(outcome)}")
+    report.add(held_back_lines(outcome))
   }
 
   if outcomes.size > 1 { report.add("\n{comparison_table(outcomes)}") }
@@ -30,6 +31,16 @@ fn events_and_totals(outcome: Outcome) -> Text {
     + "Longest outage: {outage_text(longest, outcome.ends_with_load_shed())}\n"
 }
 
+fn held_back_lines(outcome: Outcome) -> Text {
+  var lines = ""
+  for index, first in outcome.first_held_back {
+    time = first else continue
+    lines.add("Stage {index + 1} was held back by a milder stage, first at {seconds(time)}.\n")
+  }
+
+  lines
+}
+
 fn event_table(events: [Event]) -> Text {
   var rows: List<List<Text>> = [["time (s)", "event", "stage", "frequency (Hz)", "connected (kW)"]]
   for Event { sample, action, stage, connected } in events {
@@ -42,7 +53,7 @@ fn event_table(events: [Event]) -> Text {
 
 fn comparison_table(outcomes: [(Text, Outcome)]) -> Text {
   var rows: List<List<Text>> = [
-    ["settings", "sheds", "peak (kW)", "lost (kWh)", "longest outage (s)"],
+    ["settings", "sheds", "peak (kW)", "lost (kWh)", "longest outage (s)", "stages held back"],
   ]
   for (name, outcome) in outcomes {
     sheds = outcome.events.count(event => event.action is :shed)
@@ -52,10 +63,11 @@ fn comparison_table(outcomes: [(Text, Outcome)]) -> Text {
       none => "none"
     }
 
-    rows.push([name, "{sheds}", "{outcome.peak_shed}", lost_kwh(outcome), longest])
+    held_back = outcome.first_held_back.count(first => first is not none)
+    rows.push([name, "{sheds}", "{outcome.peak_shed}", lost_kwh(outcome), longest, "{held_back}"])
   }
 
-  unicode.format_table(rows, [:left, :right, :right, :right, :right])
+  unicode.format_table(rows, [:left, :right, :right, :right, :right, :right])
 }
 
 fn outage_text(outage: Outage, ends_with_load_shed: Bool) -> Text {
