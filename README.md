@@ -93,6 +93,8 @@ terms of src/rules.stet and src/outcome_rules.stet.
 - A NaN or a gap resets every timer, and nothing switches at a NaN.
 - The events are all of those sheds and restores and no others, in time order. Each sheds the mildest
   stage that's connected or restores the most severe one that's shed, and has the load that's left on.
+- Every stage that was held back is given with the time of the first sample at which it was, and no
+  other stage is.
 - The peak, the energy before it's rounded and the longest outage are exactly those of the events. No
   load or energy is negative, or more than the whole system has over the whole recording.
 - The first and last times, and the counts of samples, gaps and samples without a reading, are right.
@@ -112,6 +114,7 @@ Apart from that step, the proofs are about runs that finish, and don't rule out 
 - The report's text, and its rounding of energy. All that the command prints is compared with an
   independent model's report, for text and binary recordings with intervals from 1 µs to 4 s, with
   jitter, and with thresholds and delays that are just on or off a sample's.
+- That the report first mentions each stage, as shed or held back, just when it would trip alone.
 - That the report says so when load is still shed at the end, and only then.
 - Reading the files: that each line and record reaches the decoder, that each candidate has its own
   file's settings, and that a binary recording which stops partway through a record is refused.

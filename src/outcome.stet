@@ -41,6 +41,7 @@ pub fn Outcome.of(
   claim is_in_stage_order(result.events)
   claim has_right_loads(result.events, settings)
   claim has_right_totals(result, settings, end)
+  claim result.first_held_back == first_held_back
 
   var tally = Tally {
     settings,

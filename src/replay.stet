@@ -2,10 +2,10 @@
 part proofs/replay_log
 
 import ./relay { Relay, has_seen, is_step, step_is_right }
-import ./rules { is_in_time_order, is_right_move }
+import ./rules { is_in_time_order, is_right_move, stayed_below }
 import ./sample { Sample }
 import ./settings { Stage }
-import ./units { Interval }
+import ./units { Interval, Time }
 
 // At this sample, the number of shed stages went from `shed_before` to `shed_after`.
 pub data Switch { sample: Sample, shed_before: Size, shed_after: Size }
@@ -45,6 +45,54 @@ pub spec fn is_right_log(
     and is_right_log(switches, history[..history.size - 1], stages, interval)
 }
 
+// How many stages are shed once any switch at `time` has happened.
+pub spec fn shed_count_at(switches: [Switch], time: Time) -> Int {
+  switch = switches.last() else return 0
+  if switch.sample.time <= time { return switch.shed_after }
+  shed_count_at(switches[..switches.size - 1], time)
+}
+
+// The stage has stayed below its threshold for its delay at sample `at`, and is left connected.
+pub spec fn is_held_back(
+  index: Int,
+  at: Int,
+  switches: [Switch],
+  history: [Sample],
+  stages: [Stage],
+  interval: Interval,
+) -> Bool {
+  opaque
+
+  0 <= index < stages.size
+    and 0 <= at < history.size
+    and stayed_below(history[..at + 1], stages[index], interval)
+    and index >= shed_count_at(switches, history[at].time)
+}
+
+// Each stage has the time of the first sample at which it was held back, or none if it never was.
+pub spec fn are_first_holds(
+  times: [Time?],
+  switches: [Switch],
+  history: [Sample],
+  stages: [Stage],
+  interval: Interval,
+) -> Bool {
+  opaque
+
+  times.size == stages.size and every index, first in times {
+    (every at in 0..history.size {
+      if is_held_back(index, at, switches, history, stages, interval) {
+        first is some(time) and time <= history[at].time
+      }
+    })
+      and if first is some(time) {
+        any at in 0..history.size {
+          history[at].time == time and is_held_back(index, at, switches, history, stages, interval)
+        }
+      }
+  }
+}
+
 // `history` is every sample that it has been given, and only proofs keep it.
 pub type Replay {
   pub readonly relay: Relay,
@@ -55,6 +103,9 @@ pub type Replay {
     is_right_log(@switches, @history, @relay.stages, @relay.interval)
   }
   claim if is_in_time_order(@history) { is_chain(@switches, @relay.stages.size) }
+  claim if is_in_time_order(@history) {
+    are_first_holds(@relay.first_held_back, @switches, @history, @relay.stages, @relay.interval)
+  }
   claim has_replayed(@relay, @switches, @history)
 
 pub fn Replay.new(take stages: List<Stage>, interval: Interval) -> Replay {

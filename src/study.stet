@@ -9,7 +9,7 @@ import ./recording {
   Decoder, Summary, comes_after, has_added_records, holds_no_sample, is_summary_of, parse_sample,
   record_size,
 }
-import ./replay { Replay, Switch, is_right_log }
+import ./replay { Replay, Switch, are_first_holds, is_right_log }
 import ./rules { is_in_time_order, stayed_above, stayed_below }
 import ./sample { Sample }
 import ./settings { Settings, Stage }
@@ -110,7 +110,9 @@ spec fn is_right_outcome(
 
   events = outcome.events
   (any switches: List<Switch> {
-    is_right_log(switches, samples, settings.stages, interval) and lists_switches(events, switches)
+    is_right_log(switches, samples, settings.stages, interval)
+      and lists_switches(events, switches)
+      and are_first_holds(outcome.first_held_back, switches, samples, settings.stages, interval)
   })
     and (every event in events { has_cause(event, samples, settings.stages, interval) })
     and never_goes_back(events)

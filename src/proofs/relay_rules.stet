@@ -8,6 +8,15 @@ pub proof fn step_is_right(before: Relay, history: [Sample], after: Relay) {
   require is_step(before, history[history.size - 1], after)
   claim has_seen(after, history)
   claim is_right_move(history, before.stages, before.interval, before.shed_count, after.shed_count)
+  claim every i, stage in before.stages {
+    if before.first_held_back[i] is none
+        and i >= after.shed_count
+        and stayed_below(history, stage, before.interval) {
+      after.first_held_back[i] == history[history.size - 1].time
+    } else {
+      after.first_held_back[i] == before.first_held_back[i]
+    }
+  }
 
   prove every i in 0..before.stages.size {
     is_due_after(before, i, history[history.size - 1])
@@ -118,6 +127,15 @@ pub spec fn is_step(before: Relay, sample: Sample, after: Relay) -> Bool {
         after.timers[i] == timer_after(before, i, sample)
       } else {
         after.timers[i] is none and is_due_after(before, i, sample)
+      }
+    })
+    and (every i in 0..before.stages.size {
+      if before.first_held_back[i] is none
+          and i >= max(was, now)
+          and is_due_after(before, i, sample) {
+        after.first_held_back[i] == sample.time
+      } else {
+        after.first_held_back[i] == before.first_held_back[i]
       }
     })
     and (if was <= now < before.stages.size { not is_due_after(before, now, sample) })

@@ -9,6 +9,7 @@ spec fn has_replayed(relay: Relay, switches: [Switch], history: [Sample]) -> Boo
       and relay.shed_count == shed_count_after(switches)
       and is_chain(switches, relay.stages.size)
       and is_right_log(switches, history, relay.stages, relay.interval)
+      and are_first_holds(relay.first_held_back, switches, history, relay.stages, relay.interval)
   }
 }
 
@@ -37,6 +38,24 @@ proof fn step_keeps_log(
   if has_replayed(before, logged, history) and is_in_time_order(history + [sample]) {
     step_is_right(before, history + [sample], after)
     last_switch_is_past(logged, history, before.stages, before.interval)
+    prove every index in 0..before.stages.size {
+      every at in 0..history.size {
+        is_held_back(index, at, switches, history + [sample], before.stages, before.interval)
+          == is_held_back(index, at, logged, history, before.stages, before.interval)
+      }
+    }
+
+    prove shed_count_at(switches, sample.time) == after.shed_count
+    prove every index, stage in before.stages {
+      is_held_back(
+        index,
+        history.size,
+        switches,
+        history + [sample],
+        before.stages,
+        before.interval,
+      ) == (index >= after.shed_count and stayed_below(history + [sample], stage, before.interval))
+    }
   }
 }
 
