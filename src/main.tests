@@ -62,6 +62,10 @@ fn refused(exit_code: u8, message: Str) -> CommandResult {
   CommandResult { exit_code, stderr: "shedder: {message}\n" }
 }
 
+fn mostly_gaps(name: Str, counts: Str) -> CommandResult {
+  refused(1, "{name}: most steps between samples are gaps ({counts}), so check --interval")
+}
+
 test "every shed and restore is printed, and then the totals" with scenarios {
   with_tool(() => {
     expect run_command("--interval 1 dip two") == CommandResult { stdout: dip_report }
@@ -345,11 +349,15 @@ test "a stage that sheds just as its delay passes, or waits to restore, isn't he
   })
 }
 
-// Runs the command on a recording as text and as binary, and returns the model's report.
+// Runs the command on a recording as text and as binary, and returns what the model prints.
 fn expect_model_report(recorder: Recorder, plans: [SettingsPlan], stretches: [Stretch]) -> Text {
   candidates = plans.map(plan => model.settings_of(plan, recorder))
   readings = model.readings_of(stretches, recorder)
-  expected = model_text.report(candidates, readings, recorder.interval)
+  expected = match model_text.refusal(readings, recorder.interval) {
+    some(counts) => mostly_gaps("recording", counts)
+    none => CommandResult { stdout: model_text.report(candidates, readings, recorder.interval) }
+  }
+
   with_tool(() => {
     var arguments = "-i {model_text.short(recorder.interval)} recording"
     for index, candidate in candidates {
@@ -359,14 +367,13 @@ fn expect_model_report(recorder: Recorder, plans: [SettingsPlan], stretches: [St
 
     write_file("recording", model_text.text_recording(readings))
     printed = run_command(arguments)
-    expect CommandResult { ..printed, stdout: model_text.unaligned(printed.stdout) }
-      == CommandResult { stdout: expected }
+    expect CommandResult { ..printed, stdout: model_text.unaligned(printed.stdout) } == expected
 
     write_file("recording", model_text.binary_recording(readings))
     expect run_command("--binary {arguments}") == printed
   })
 
-  expected
+  expected.stdout
 }
 
 test "the command prints the model's report" (
@@ -380,16 +387,22 @@ test "the command prints the model's report" (
   _ = expect_model_report(recorder, plans, stretches)
 }
 
+// Begins with enough steady samples that the recording isn't refused, however many gaps follow.
+fn after_calm(stretches: [Stretch]) -> List<Stretch> {
+  List<Stretch>.filled(stretches.size, :hold(4, 0)) + stretches
+}
+
 // This doesn't use the model's answers. It asks the command what happens once the grid recovers.
 test "the report warns just when recording for longer would have changed it" (
   recorder: Recorder,
   plan: SettingsPlan,
   stretches: List<Stretch>,
 ) with scenarios {
+  event = after_calm(stretches)
   recovery: List<Stretch> = [:hold(4, 3)]
   with_tool(() => {
     write_file("plan", model_text.settings_file(model.settings_of(plan, recorder)))
-    reports = [stretches, stretches + recovery].map(
+    reports = [event, event + recovery].map(
       played => run_command(
         "-i {model_text.short(recorder.interval)} - plan plan",
         input: model_text.text_recording(model.readings_of(played, recorder)),
@@ -421,9 +434,10 @@ test "each stage is first shed or held back just when an independent relay would
   stretches: List<Stretch>,
 ) with scenarios {
   chosen = model.settings_of(plan, recorder)
+  readings = model.readings_of(after_calm(stretches), recorder)
   arguments = "-i {model_text.short(recorder.interval)} recording plan"
   with_tool(() => {
-    write_file("recording", model_text.text_recording(model.readings_of(stretches, recorder)))
+    write_file("recording", model_text.text_recording(readings))
     write_file("plan", model_text.settings_file(chosen))
     together = run_command(arguments)
     expect together.exit_code == 0
@@ -464,10 +478,6 @@ test "the command prints the model's report for a recording of several blocks" w
   expected = expect_model_report(each(Recorder.all), plans, stretches)
   expect expected.starts_with("4,") and expected.contains("restore 3")
   expect expected.contains("held back by")
-}
-
-fn mostly_gaps(name: Str, counts: Str) -> CommandResult {
-  refused(1, "{name}: most steps between samples are gaps ({counts}), so check --interval")
 }
 
 test "an interval that's too short can't hide the example's trips" with scenarios {

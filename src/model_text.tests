@@ -53,13 +53,25 @@ pub fn binary_recording(readings: [Reading]) -> List<u8> {
 
 pub fn name_of(candidate: Int) -> Text { "plan{candidate}" }
 
+fn gap_count(readings: [Reading], interval: Int) -> Int {
+  List
+    .filled_by(readings.size, at => model.follows_gap(readings, at, interval))
+    .count(is_gap => is_gap)
+}
+
+// Returns the counts that the command gives if it refuses the recording for its gaps.
+pub fn refusal(readings: [Reading], interval: Int) -> Text? {
+  (gaps, steps) = (gap_count(readings, interval), readings.size - 1)
+  if gaps <= steps - gaps { return none }
+  "{gaps.with_noun("gap", "gaps")} in {steps.with_noun("step", "steps")}"
+}
+
 // The report has just one space between columns, so compare it with `unaligned` of the real one.
 pub fn report(candidates: [Settings], readings: [Reading], interval: Int) -> Text {
-  gaps = List.filled_by(readings.size, at => model.follows_gap(readings, at, interval))
   var text = "{readings.size.with_noun("sample", "samples")} from {short(readings[0].time)} s "
     + "to {short(readings[readings.size - 1].time)} s, "
     + "{readings.count(reading => reading.microhertz is none).with_commas()} without a reading, "
-    + "{gaps.count(is_gap => is_gap).with_noun("gap", "gaps")}\n"
+    + "{gap_count(readings, interval).with_noun("gap", "gaps")}\n"
   var comparison = "\nsettings sheds peak (kW) lost (kWh) longest outage (s) stages held back\n"
   for index, settings in candidates {
     result = model.replay(settings, readings, interval)

@@ -34,7 +34,7 @@ pub spec fn is_summary_of(summary: Summary, samples: [Sample], interval: Interva
     }
 }
 
-spec fn gap_count(samples: [Sample], interval: Interval) -> Int {
+pub spec fn gap_count(samples: [Sample], interval: Interval) -> Int {
   if samples.size < 2 { return 0 }
   last = samples.size - 1
   gap_count(samples[..last], interval)

@@ -9,6 +9,9 @@ const microjoules_per_watt_hour = 3_600_000_000
 
 // Each outcome comes with the name of its settings file.
 pub fn text(summary: Summary, outcomes: [(Text, Outcome)]) -> Text {
+  // No report is given for a recording in which the gaps outnumber the other steps.
+  proved require summary.gaps <= (summary.samples - 1) - summary.gaps
+
   var report = recording_line(summary)
   for (name, outcome) in outcomes {
     report.add("\n{printf.replace_control_chars(name)}\n{events_and_totals(outcome)}")

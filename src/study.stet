@@ -6,8 +6,8 @@ import ./outcome {
   never_goes_back, totals_are_bounded,
 }
 import ./recording {
-  Decoder, Summary, comes_after, has_added_records, holds_no_sample, is_summary_of, parse_sample,
-  record_size,
+  Decoder, Summary, comes_after, gap_count, has_added_records, holds_no_sample, is_summary_of,
+  parse_sample, record_size,
 }
 import ./replay { Replay, Switch, are_first_holds, is_right_log }
 import ./rules { is_in_time_order, stayed_above, stayed_below }
@@ -80,7 +80,7 @@ pub fn Study.add_records(edit self, records: [u8]) {
 pub fn Study.finish(take self) -> (Summary, List<(Text, Outcome)>) {
   spec samples = old @decoder.accepted
   spec interval = old @decoder.interval
-  claim fails == (samples.size == 0)
+  claim fails == (samples.size == 0 or 2 * gap_count(samples, interval) > samples.size - 1)
   claim if succeeds { is_summary_of(result.0, samples, interval) }
   claim if succeeds {
     result.1.size == old @candidates.size and every i, candidate in old @candidates {
