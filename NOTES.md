@@ -8,10 +8,6 @@
    an earlier one is *connected*.
 3. **Is "the load lost" power or energy?** The report gives both: the most load that was off at once,
    and the energy that wasn't served.
-4. **Should an `--interval` that doesn't fit the recording be refused?** It's trusted. Too short, every
-   step is a gap, so no stage with a delay trips: the example at `--interval 0.05` says "No load was
-   shed", and only its count of gaps warns. Too long, missing samples go unnoticed. The command could
-   refuse a recording whose usual step is far from the interval.
 5. **Is 0 Hz a reading?** Zero and negative frequencies are taken as they're recorded, so a recorder
    that writes 0 when it loses the signal sheds every stage. They could count as no reading.
 6. **Should a long gap count as an outage?** A shed stage stays shed through it. If a recording joins
@@ -34,6 +30,7 @@
 7. A malformed recording or settings file is refused, and never gives a report that looks complete.
 8. The report names every stage that was held back, at the first sample where it was, and no other
    stage.
+9. No report is given for a recording in which most steps are gaps.
 
 ## Other rules
 - A sample that's exactly on `trip_hz` or `restore_hz` is inside the band.
@@ -53,6 +50,9 @@
 - Times, delays and frequencies have at most 6 decimals, and loads at most 3. A finer number is
   refused and never rounded. Times are within 1e12 s of zero, and may be negative.
 - A recording is refused if it has no samples, or a time isn't later than the one before.
+- A recording with gaps in exactly half of its steps is accepted, and so is a single sample. Samples
+  without a reading count as samples. The refusal gives the counts of gaps and of steps, and comes only
+  if the files have no other mistake.
 - A text recording may have blank lines, lines that begin with `#`, and before its first sample header
   lines, which begin with `time` and don't end in a reading such as `0x5380`.
 - Lines of a recording or of settings end in LF or CR LF. A line with a CR inside it is refused, even

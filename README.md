@@ -41,8 +41,9 @@ That prints:
 If a stage is still shed when the recording ends, the totals count up to the last sample. The line on
 the longest outage then says so, and the comparison gives it as "at least".
 
-It exits with 0 after a report, 1 for a mistake in a recording or a settings file, 2 for a wrong
-command line or a file that can't be read, and 3 if the report can't be written.
+It exits with 0 after a report, 1 for a mistake in a recording or a settings file or a recording
+that's mostly gaps, 2 for a wrong command line or a file that can't be read, and 3 if the report can't
+be written.
 
 ## Settings
 
@@ -72,9 +73,11 @@ both little-endian.
 
 `--interval` is the recorder's time between samples. A sample is missing wherever two are more than
 one and a half intervals apart, which the report counts as a gap. A gap, a NaN, an infinity or an
-empty frequency resets every timer. The interval isn't checked against the recording. If it's too
-short, every sample follows a gap and no delay ever passes. If it's too long, missing samples go
-unnoticed.
+empty frequency resets every timer.
+
+A recording is refused if more than half of its steps from one sample to the next are gaps, as they
+are when the interval is too short. An interval that's too long is trusted, since some recorders speed
+up during a disturbance, so missing samples then go unnoticed.
 
 A week at 50 samples a second takes about a second as text, or 0.2 s as binary. Memory doesn't grow
 with the recording, but the report is held until the end, at about 330 bytes for each event.
@@ -100,6 +103,8 @@ terms of src/rules.stet and src/outcome_rules.stet.
 - The first and last times, and the counts of samples, gaps and samples without a reading, are right.
 - A line that parses adds its sample, unless it's out of order. That, or any other line but a blank
   one, a comment or a header, is refused. Binary records that are accepted add a sample each.
+- No report is written if more than half of the steps are gaps. Once its lines or records have been
+  accepted, a recording is refused only for that, or for having no samples.
 - No report is written once a settings file, a line or a record has been refused, or a read of the
   recording has failed, and the exit code isn't 0 (src/main.stet).
 - The relay's step for a sample never allocates, frees or panics (src/relay.stet). Adding a shed or a
@@ -120,6 +125,7 @@ Apart from that step, the proofs are about runs that finish, and don't rule out 
   file's settings, and that a binary recording which stops partway through a record is refused.
 - What the text of a setting or a sample means, which texts are malformed, and that good binary records
   are accepted. The shortcut for the usual line is tested against the general parser.
+- The message for a recording that's mostly gaps, its exit code of 1, and that other mistakes come first.
 - That comments and line ends don't change what a file means.
 - Decoding half floats, for all 65,536 of them.
 

@@ -92,8 +92,11 @@ fn run(options: Options) -> Text {
     read_lines(input, name, edit study)
   }
 
-  (summary, outcomes) = study.finish() catch problem {
-    fail BadInput { message: "{name}: {problem.message}" }
+  (summary, outcomes) = study.finish() catch failure {
+    match failure {
+      recording.Problem(problem) => fail BadInput { message: "{name}: {problem.message}" }
+      recording.MostlyGaps(counts) => fail BadInput { message: "{name}: {counts.message()}" }
+    }
   }
 
   report.text(summary, outcomes)

@@ -23,6 +23,14 @@ pub table Problem | message: Str {
   no_samples      | "there are no samples"
 }
 
+// The interval is too short for the recording, so hardly any delay could pass.
+pub data MostlyGaps { gaps: Int, steps: Int }
+
+pub fn MostlyGaps.message(self) -> Text {
+  counts = "{@gaps.with_noun("gap", "gaps")} in {@steps.with_noun("step", "steps")}"
+  "most steps between samples are gaps ({counts}), so check --interval"
+}
+
 pub data Summary { start: Time, end: Time, samples: Int, without_reading: Int, gaps: Int }
 
 pub spec fn is_summary_of(summary: Summary, samples: [Sample], interval: Interval) -> Bool {
@@ -128,9 +136,12 @@ pub fn Decoder.add_records(edit self, records: [u8], on_block: fn([Sample])) {
   }
 }
 
-// Hands on the last block.
+// Checks the recording as a whole, and hands on the last block.
 pub fn Decoder.finish(take self, on_block: fn([Sample])) -> Summary {
   if @seen.samples == 0 { fail Problem.no_samples }
+  steps = @seen.samples - 1
+  if @seen.gaps > steps / 2 { fail MostlyGaps { gaps: @seen.gaps, steps } }
+
   on_block(@block)
   @seen
 }

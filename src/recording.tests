@@ -1,6 +1,6 @@
 // Returns each sample as "time hertz", and the summary.
-fn decode_text(text: Str) -> (List<Text>, Summary) {
-  var decoder = Decoder(0.5), samples = List<Sample>()
+fn decode_text(text: Str, interval: Interval = 0.5) -> (List<Text>, Summary) {
+  var decoder = Decoder(interval), samples = List<Sample>()
   for line in text.lines() { decoder.add_line(line, block => samples.extend(block)) }
   summary = decoder.finish(block => samples.extend(block))
   (samples.map(sample => "{sample.time} {sample.hertz}"), summary)
@@ -18,7 +18,7 @@ test "the summary counts gaps, and samples that are empty, NaN or infinite" {
 
 test "no sample is lost or repeated at the edge of a block" {
   count = each(block_size - 1, block_size, block_size + 1, 2 * block_size + 1)
-  (samples, _) = decode_text(List.filled_by(count, second => "{second},0x5380").join("\n"))
+  (samples, _) = decode_text(List.filled_by(count, second => "{second},0x5380").join("\n"), 1)
   expect samples == List.filled_by(count, second => "{second}.000000 60")
 }
 
