@@ -530,6 +530,64 @@ test "any other mistake is reported before too many gaps" with scenarios {
   })
 }
 
+test "a recorder's dropout sheds nothing, as text or as binary" with scenarios {
+  bits: u16 = each(0x0000, 0x8000, 0xd380)
+  text = List.filled_by(4, tenth => "0.{tenth},0x{Int(bits).hex(4)}\n").join("")
+  records = [0, 1, 2, 3].flat_map(tenth => record(tenth * 100_000, bits))
+  expected = "4 samples from 0 s to 0.3 s, 4 without a reading, 0 gaps\n\nfast\nNo load was shed.\n"
+  with_tool(() => {
+    write_file("fast", fast_settings)
+    expect run_command("-i 0.1 - fast", input: text) == CommandResult { stdout: expected }
+    expect run_command("--binary -i 0.1 - fast", input: records)
+      == CommandResult { stdout: expected }
+  })
+}
+
+test "zeros and negative frequencies are counted as without a reading" with scenarios {
+  with_tool(() => {
+    write_file(
+      "event.csv",
+      lines_of("0,0x5380 1,0x0000 2,0x0000 3,0x8000 4,0xd380 5,0xd380 6,0x5380"),
+    )
+    write_file(
+      "fast.settings",
+      """
+        system load_kw=12000
+        stage trip_hz=59.3 restore_hz=59.8 delay_s=1 load_kw=1200
+        stage trip_hz=58.9 restore_hz=59.7 delay_s=1 load_kw=1800
+        """,
+    )
+    expected = """
+      7 samples from 0 s to 6 s, 5 without a reading, 0 gaps
+
+      fast.settings
+      No load was shed.
+
+      """
+    expect run_command("-i 1 event.csv fast.settings") == CommandResult { stdout: expected }
+  })
+}
+
+test "the smallest frequency is a reading, and a zero starts the restore delay again"
+    with scenarios {
+  with_tool(() => {
+    write_file("one.settings", one_stage)
+    write_file("event.csv", lines_of("0,0x0001 1,0x0001 2,0x5380 3,0x0000 4,0x5380 5,0x5380"))
+    expected = """
+      6 samples from 0 s to 5 s, 1 without a reading, 0 gaps
+
+      one.settings
+      time (s)  event    stage  frequency (Hz)  connected (kW)
+      1.000000  shed         1         0.00000        6400.000
+      5.000000  restore      1        60.00000       10000.000
+      Load lost: 3600 kW at the peak, 4.000 kWh in all
+      Longest outage: 4 s, from 1 s to 5 s
+
+      """
+    expect run_command("-i 1 event.csv one.settings") == CommandResult { stdout: expected }
+  })
+}
+
 test "bad input gives its place, and no report" with scenarios {
   with_tool(() => {
     expect run_command("-i 1 dip two bad")
