@@ -24,9 +24,12 @@ pub fn settings_file(settings: Settings) -> Text {
   text
 }
 
-// 0x5000 is 32 Hz. A reading with no frequency takes turns at being a NaN and either infinity.
+// A NaN, both infinities, both zeros, -60 Hz and the negative number that's nearest to zero.
+const no_frequency = [0x7e00, 0x7c00, 0xfc00, 0x0000, 0x8000, 0xd380, 0x8001]
+
+// 0x5000 is 32 Hz. A reading with no frequency takes turns at each way of writing that.
 fn bits_of(reading: Reading, at: Int) -> Int {
-  microhertz = reading.microhertz else return [0x7e00, 0x7c00, 0xfc00][at % 3]
+  microhertz = reading.microhertz else return no_frequency[at % no_frequency.size]
   0x5000 + (microhertz - 32_000_000) / model.half_step
 }
 

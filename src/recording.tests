@@ -11,9 +11,9 @@ test "a header, comments, blank lines and spaces are skipped" {
   expect samples == ["-0.500000 60", "0.000001 59.96875"]
 }
 
-test "the summary counts gaps, and samples that are empty, NaN or infinite" {
+test "the summary counts gaps, and samples that are empty, NaN, infinite or zero" {
   (_, summary) = decode_text("1,\n1.5,0x7e00\n2.5,0x7c00\n3,0xfc00\n9,0x5380\n9.75,0x0000")
-  expect summary == Summary { start: 1, end: 9.75, samples: 6, without_reading: 4, gaps: 2 }
+  expect summary == Summary { start: 1, end: 9.75, samples: 6, without_reading: 5, gaps: 2 }
 }
 
 test "no sample is lost or repeated at the edge of a block" {

@@ -4,6 +4,7 @@ import ./units { Interval, Time }
 
 // `hertz` is NaN if the recorder had no reading.
 pub data Sample { time: Time, hertz: F64 }
+  where hertz.is_nan() or (hertz.is_finite() and hertz > 0.0)
 
 pub fn Sample.without_reading(time: Time) -> Sample { Sample { time, hertz: F64.nan() } }
 

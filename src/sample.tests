@@ -1,13 +1,13 @@
-test "every half float is decoded as IEEE 754 defines it" {
+test "every finite half float above zero is decoded as IEEE 754 defines it, and no other is a reading" {
   for bits in 0..=0xffff {
     exponent = (bits >> 10) & 31
     fraction = bits & 1023
     hertz = Sample.from_half(0, u16(bits)).hertz
-    if exponent == 31 {
+    if exponent == 31 or bits == 0 or bits >= 0x8000 {
       expect hertz.is_nan()
     } else {
       steps = if exponent == 0 { fraction } else { (1024 + fraction) << (exponent - 1) }
-      expect hertz * 16_777_216.0 == F64(if bits >= 0x8000 { -steps } else { steps })
+      expect hertz * 16_777_216.0 == F64(steps)
     }
   }
 }
