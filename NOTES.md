@@ -8,8 +8,6 @@
    an earlier one is *connected*.
 3. **Is "the load lost" power or energy?** The report gives both: the most load that was off at once,
    and the energy that wasn't served.
-5. **Is 0 Hz a reading?** Zero and negative frequencies are taken as they're recorded, so a recorder
-   that writes 0 when it loses the signal sheds every stage. They could count as no reading.
 6. **Should a long gap count as an outage?** A shed stage stays shed through it. If a recording joins
    two events a month apart, and the first ends with load shed, the month is in the totals. Gaps could
    be left out of them, or a long one could reconnect every stage.
@@ -31,6 +29,7 @@
 8. The report names every stage that was held back, at the first sample where it was, and no other
    stage.
 9. No report is given for a recording in which most steps are gaps.
+10. A frequency of zero or less resets every pending timer, and never causes a trip or a restore.
 
 ## Other rules
 - A sample that's exactly on `trip_hz` or `restore_hz` is inside the band.

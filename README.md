@@ -72,8 +72,10 @@ A recording has a line for each sample: the time in seconds, a comma, and the ha
 both little-endian.
 
 `--interval` is the recorder's time between samples. A sample is missing wherever two are more than
-one and a half intervals apart, which the report counts as a gap. A gap, a NaN, an infinity or an
-empty frequency resets every timer.
+one and a half intervals apart, which the report counts as a gap. A gap resets every timer, and so does
+a sample without a reading: a NaN, an infinity, a zero, a negative frequency or an empty one. Every
+finite frequency above zero is a reading, however small, so a recorder that writes a tiny number when
+it loses the signal can still shed every stage.
 
 A recording is refused if more than half of its steps from one sample to the next are gaps, as they
 are when the interval is too short. An interval that's too long is trusted, since some recorders speed
@@ -93,7 +95,8 @@ terms of src/rules.stet and src/outcome_rules.stet.
 - A stage trips only after the frequency has stayed below its threshold for its delay, and restores
   only after it has stayed above its band for its delay, with no dip, NaN or gap in between.
 - A stage whose turn it is switches as soon as that's so.
-- A NaN or a gap resets every timer, and nothing switches at a NaN.
+- A NaN or a gap resets every timer, and nothing switches at a NaN. Every shed and restore is at a
+  frequency above zero.
 - The events are all of those sheds and restores and no others, in time order. Each sheds the mildest
   stage that's connected or restores the most severe one that's shed, and has the load that's left on.
 - Every stage that was held back is given with the time of the first sample at which it was, and no
@@ -127,7 +130,9 @@ Apart from that step, the proofs are about runs that finish, and don't rule out 
   are accepted. The shortcut for the usual line is tested against the general parser.
 - The message for a recording that's mostly gaps, its exit code of 1, and that other mistakes come first.
 - That comments and line ends don't change what a file means.
-- Decoding half floats, for all 65,536 of them.
+- Decoding half floats, for all 65,536 of them. That includes turning zeros, negative numbers and
+  infinities into NaNs, which is how they come under the rules above.
 
 That the stages go from mild to severe, have bands the right way up and drop no more than the system's
-load is checked at run time, and the proofs rely on that check.
+load is checked at run time, and the proofs rely on that check. They also rely on a check that each
+sample is a NaN or a finite frequency above zero.

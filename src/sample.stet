@@ -8,10 +8,14 @@ pub data Sample { time: Time, hertz: F64 }
 
 pub fn Sample.without_reading(time: Time) -> Sample { Sample { time, hertz: F64.nan() } }
 
-// An infinity is a fault in the recorder and not a frequency, so it counts as no reading.
+// An infinity, a zero or a negative number is a fault in the recorder, so it counts as no reading.
 pub fn Sample.from_half(time: Time, bits: u16) -> Sample {
   hertz = F64(F16.from_bits(bits).to_f32())
-  if hertz.is_finite() { Sample { time, hertz } } else { Sample.without_reading(time) }
+  if hertz.is_finite() and hertz > 0.0 {
+    Sample { time, hertz }
+  } else {
+    Sample.without_reading(time)
+  }
 }
 
 // Returns whether a sample is missing between two that follow each other in a recording. Half an
