@@ -1,27 +1,14 @@
 # Notes
 
 ## Open questions
-1. **Which way does the order of the stages run?** SPEC.md says that stages shed in order of
-   increasing severity and restore in reverse, "so a later stage is never connected while an earlier
-   one is shed". The two halves conflict: once stage 1 has shed alone, stage 2 is connected while an
-   earlier stage is shed. The program follows the first half, so a later stage is never *shed* while
-   an earlier one is *connected*.
-3. **Is "the load lost" power or energy?** The report gives both: the most load that was off at once,
-   and the energy that wasn't served.
-6. **Should a long gap count as an outage?** A shed stage stays shed through it. If a recording joins
-   two events a month apart, and the first ends with load shed, the month is in the totals. Gaps could
-   be left out of them, or a long one could reconnect every stage.
-7. **Must a text file end with a line end?** It needn't, so a recording that's cut just after a comma
-   is accepted, and so are settings that are cut inside their last number (`load_kw=18` for 1800).
-   Asking for one would catch both, and refuse some handwritten files. A cut between two lines or
-   records can't be detected either way.
+None.
 
 ## Rules that must always hold
 1. A stage trips only after the frequency has stayed below its threshold for its own delay.
 2. A stage restores only after the frequency has stayed above its restore band for its full delay,
    with no dip in between.
-3. Stages shed in order and restore in reverse, so a stage is never shed while a milder one is
-   connected.
+3. Stages shed in order and restore in reverse, so a later stage is never shed while an earlier one
+   is connected. That's the owner's reading of SPEC.md's sentence on the order.
 4. A NaN or missing sample resets every pending timer, and never causes a trip or a restore.
 5. A stage that has waited out its delay, and whose turn it is, switches at that very sample.
 6. The report lists every shed and restore, and its totals are those of the events that it lists.
@@ -40,9 +27,11 @@
   its delay passes isn't held back. Nor is one that waits to restore. The lines go in stage order.
 - The sample after a gap counts as usual, and can start a timer.
 - Every stage is connected when a recording starts.
-- A shed stage stays shed through NaNs and gaps, and that time counts toward the totals.
+- A shed stage stays shed through samples without a reading, and through a gap of any length. That
+  time counts toward the totals.
 - An outage is one stage's time from its shed to its restore, or else to the last sample. Of equally
   long ones, the one that ended first is reported, and one that is still open comes last.
+- The load lost is given both as the most that was off at once, and as the energy that wasn't served.
 - Energy is summed exactly, and rounded to the nearest watt-hour only to print it.
 - Settings are refused if there's no stage, a stage's `trip_hz` is above that of the one before or
   above its own `restore_hz`, or the stages drop more than the system's load. Equal values are allowed.
@@ -56,3 +45,5 @@
   lines, which begin with `time` and don't end in a reading such as `0x5380`.
 - Lines of a recording or of settings end in LF or CR LF. A line with a CR inside it is refused, even
   if it's a comment or a header.
+- A file needn't end with a line end. So a recording that's cut just after a comma is accepted, and so
+  are settings that are cut inside their last number.
