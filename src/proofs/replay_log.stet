@@ -38,6 +38,8 @@ proof fn step_keeps_log(
   if has_replayed(before, logged, history) and is_in_time_order(history + [sample]) {
     step_is_right(before, history + [sample], after)
     last_switch_is_past(logged, history, before.stages, before.interval)
+
+    // Nothing changes at the earlier samples, and the new one goes by the new count of shed stages.
     prove every index in 0..before.stages.size {
       every at in 0..history.size {
         is_held_back(index, at, switches, history + [sample], before.stages, before.interval)
@@ -45,7 +47,6 @@ proof fn step_keeps_log(
       }
     }
 
-    prove shed_count_at(switches, sample.time) == after.shed_count
     prove every index, stage in before.stages {
       is_held_back(
         index,

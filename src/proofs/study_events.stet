@@ -23,7 +23,6 @@ proof fn events_have_causes(
   if switches.last() is some(switch) and identical(switch.sample, sample) {
     first = events.size - (switch.shed_after - switch.shed_before).abs()
     events_have_causes(events[..first], switches[..switches.size - 1], earlier, stages, interval)
-    prove every i in 0..first { has_cause(events[i], history, stages, interval) }
   } else {
     events_have_causes(events, switches, earlier, stages, interval)
   }
