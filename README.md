@@ -88,7 +88,7 @@ with the recording, but the report is held until the end, at about 330 bytes for
 
 These hold for any settings and any recording, from the decoded samples to the events and totals that
 are handed to the report. They're claimed of the code that the command runs (src/study.stet), in the
-terms of src/rules.stet and src/outcome_rules.stet.
+terms of src/rules.stet, src/replay.stet and src/outcome_rules.stet.
 
 - Every candidate is replayed through each accepted sample once and in time order, with its own stages
   and the `--interval` that was given.
@@ -106,8 +106,8 @@ terms of src/rules.stet and src/outcome_rules.stet.
 - The first and last times, and the counts of samples, gaps and samples without a reading, are right.
 - A line that parses adds its sample, unless it's out of order. That, or any other line but a blank
   one, a comment or a header, is refused. Binary records that are accepted add a sample each.
-- No report is written if more than half of the steps are gaps. Once its lines or records have been
-  accepted, a recording is refused only for that, or for having no samples.
+- No report is written if more than half of the steps are gaps. The check of the recording as a whole
+  refuses only that, or a recording with no samples.
 - No report is written once a settings file, a line or a record has been refused, or a read of the
   recording has failed, and the exit code isn't 0 (src/main.stet).
 - The relay's step for a sample never allocates, frees or panics (src/relay.stet). Adding a shed or a
