@@ -122,6 +122,7 @@ pub fn Replay.add(edit self, samples: [Sample]) {
 
   skip_through(edit @relay, samples, edit @switches, @history)
   @history = proof_only(@history + samples)
+  proof replayed_is_right(@relay, @switches, @history)
 }
 
 // `earlier` is the samples that came before these.

@@ -13,6 +13,16 @@ spec fn has_replayed(relay: Relay, switches: [Switch], history: [Sample]) -> Boo
   }
 }
 
+// Opening `has_replayed` here keeps the proof of `Replay.add` quick.
+proof fn replayed_is_right(relay: Relay, switches: [Switch], history: [Sample]) {
+  require has_replayed(relay, switches, history)
+  claim if is_in_time_order(history) {
+    is_chain(switches, relay.stages.size)
+      and is_right_log(switches, history, relay.stages, relay.interval)
+      and are_first_holds(relay.first_held_back, switches, history, relay.stages, relay.interval)
+  }
+}
+
 proof fn step_keeps_log(
   before: Relay,
   logged: [Switch],
