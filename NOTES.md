@@ -17,6 +17,12 @@ None.
    stage.
 9. No report is given for a recording in which most steps are gaps.
 10. A frequency of zero or less resets every pending timer, and never causes a trip or a restore.
+11. Each recording's part of a library's report is just what it gives alone, whatever else the
+    library holds.
+12. A library's totals are those of its parts, and a miss is reported exactly when a peak is outside
+    its recording's bounds.
+13. No report is given if a library's index, or any recording that it lists, is refused or can't be
+    read.
 
 ## Other rules
 - A sample that's exactly on `trip_hz` or `restore_hz` is inside the band.
@@ -32,7 +38,8 @@ None.
 - An outage is one stage's time from its shed to its restore, or else to the last sample. Of equally
   long ones, the one that ended first is reported, and one that is still open comes last.
 - The load lost is given both as the most that was off at once, and as the energy that wasn't served.
-- Energy is summed exactly, and rounded to the nearest watt-hour only to print it.
+- Energy is summed exactly, and rounded to the nearest watt-hour only to print it. So a library's
+  total can differ from the sum of the figures that are printed in its parts.
 - Settings are refused if there's no stage, a stage's `trip_hz` is above that of the one before or
   above its own `restore_hz`, or the stages drop more than the system's load. Equal values are allowed.
 - Times, delays and frequencies have at most 6 decimals, and loads at most 3. A finer number is
@@ -43,7 +50,14 @@ None.
   if the files have no other mistake.
 - A text recording may have blank lines, lines that begin with `#`, and before its first sample header
   lines, which begin with `time` and don't end in a reading such as `0x5380`.
-- Lines of a recording or of settings end in LF or CR LF. A line with a CR inside it is refused, even
-  if it's a comment or a header.
+- Lines of a recording, of settings or of an index end in LF or CR LF. A line with a CR inside it is
+  refused, even if it's a comment or a header.
 - A file needn't end with a line end. So a recording that's cut just after a comma is accepted, and so
-  are settings that are cut inside their last number.
+  are settings or an index that are cut inside their last number.
+- Settings or an index that aren't UTF-8 count as a file that can't be read.
+- `--library` takes no value of its own. It makes the first operand a library's folder.
+- An index has no quoting, so it can't list a name with a space or a `#` in it. Names are compared
+  exactly, and one that's listed twice is refused at its second line.
+- A link in a library's folder is followed only if it stays in that folder. One that leads out is a
+  file that can't be read.
+- The count of recordings above a library's totals groups its thousands, as the count of samples does.
