@@ -1,4 +1,5 @@
 // The settings file: the system's load, and the stages that shed it.
+import ./fields { LineError, each_line, in_whole_file, refuse_unknown, value_of }
 import ./units { Delay, Kilowatts, Load, Seconds }
 
 // The restore band runs from `trip_hz` up to `restore_hz`, and includes both.
@@ -10,36 +11,18 @@ pub data Settings { system_load: Load, stages: List<Stage> }
   where every i in 1..stages.size { stages[i].trip_hz <= stages[i - 1].trip_hz },
     stages.sum(stage => i128(stage.load.units)) <= system_load.units
 
-pub data SettingsError { line_number: Int?, message: Text }
-
-type LineError { message: Text }
-
 // Every threshold with this many places is either exactly a half float, or far enough from each of
 // them that rounding it to an F64 can't change a comparison.
 type Hertz = Decimal(6)
 
 pub fn parse(text: Str) -> Settings {
   var system_load: Load? = none, stages = List<Stage>()
-  for index, line in text.trim_prefix("\u{feff}").lines() {
-    // An editor may show what follows a CR as another line, which a comment would swallow.
-    if line.trim().has('\r') {
-      message = "there's a CR inside the line, and only LF or CR LF can end one"
-      fail SettingsError { line_number: index + 1, message }
-    }
-
-    words = line.cut('#').0.words().list()
-    keyword = words.first() else continue
-    {
-      match keyword {
-        "system" if system_load is none => system_load = parse_system(words[1..])
-        "system" => fail LineError { message: "there is already a system line" }
-        "stage" => stages.push(parse_stage(words[1..], stages.last()))
-        else => fail LineError { message: "expected system or stage, but found {keyword}" }
-      }
-    } catch e {
-      fail SettingsError { line_number: index + 1, message: e.message }
-    }
-  }
+  each_line(text, (keyword, fields) => match keyword {
+    "system" if system_load is none => system_load = parse_system(fields)
+    "system" => fail LineError { message: "there is already a system line" }
+    "stage" => stages.push(parse_stage(fields, stages.last()))
+    else => fail LineError { message: "expected system or stage, but found {keyword}" }
+  })
 
   load = system_load else fail in_whole_file("there is no system line")
   if stages.is_empty() { fail in_whole_file("there are no stages") }
@@ -49,8 +32,6 @@ pub fn parse(text: Str) -> Settings {
 
   Settings { system_load: load, stages }
 }
-
-fn in_whole_file(message: Str) -> SettingsError { SettingsError { line_number: none, message } }
 
 fn parse_system(fields: [Str]) -> Load {
   refuse_unknown(fields, ["load_kw"])
@@ -67,27 +48,6 @@ fn parse_stage(fields: [Str], previous: Stage?) -> Stage {
   }
 
   Stage { trip_hz, restore_hz, delay: delay_field(fields), load: load_field(fields) }
-}
-
-fn refuse_unknown(fields: [Str], names: [Str]) {
-  for field in fields {
-    (name, value) = field.cut('=')
-    if value is none {
-      fail LineError { message: "expected name=value, but found {field}" }
-    }
-
-    if not names.has(name) {
-      fail LineError { message: "{name} isn't one of {names.join(", ")}" }
-    }
-  }
-}
-
-fn value_of(fields: [Str], name: Str) -> Text {
-  match fields.filter_map(field => field.strip_prefix("{name}=")) {
-    [value] => value
-    [] => fail LineError { message: "{name} is missing" }
-    else => fail LineError { message: "{name} is given more than once" }
-  }
 }
 
 fn frequency_field(fields: [Str], name: Str) -> F64 {
