@@ -37,9 +37,13 @@ pub fn refuse_unknown(fields: [Str], names: [Str]) {
 }
 
 pub fn value_of(fields: [Str], name: Str) -> Text {
+  optional_value_of(fields, name) else fail LineError { message: "{name} is missing" }
+}
+
+pub fn optional_value_of(fields: [Str], name: Str) -> Text? {
   match fields.filter_map(field => field.strip_prefix("{name}=")) {
+    [] => none
     [value] => value
-    [] => fail LineError { message: "{name} is missing" }
     else => fail LineError { message: "{name} is given more than once" }
   }
 }

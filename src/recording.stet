@@ -13,6 +13,8 @@ pub const record_size = 10
 // What the last digit of a time is worth, by its number of decimals.
 const last_digit_microseconds = [1_000_000, 100_000, 10_000, 1000, 100, 10, 1]
 
+pub type Format = text | binary
+
 pub table Problem | message: Str {
   bad_line        | "expected a time, a comma and a half float's bits, as in 12.5,0x5380"
   lone_cr         | "there's a CR inside the line, and only LF or CR LF can end one"
