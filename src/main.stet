@@ -1,10 +1,14 @@
 // shedder [--binary] --interval SECONDS RECORDING SETTINGS...
+// shedder --library FOLDER SETTINGS...
 //
-// Nothing is printed until the whole recording has been read, so bad input never gives a report.
+// Nothing is printed until every recording has been read, so bad input never gives a report.
 import cli
 import io
 import system
-import ./recording { record_size }
+import ./fields { FileError }
+import ./index { Entry }
+import ./outcome { Outcome }
+import ./recording { Format, Summary, record_size }
 import ./report
 import ./settings { Settings }
 import ./study { Candidate, Study }
@@ -14,9 +18,14 @@ import ./units { Interval }
 data Options {
   recording: cli.FileOrDash,  // lines such as 12.5,0x5380, or - for standard input
   settings: Files,  // the stages to try, with a file for each candidate
-  interval: Interval,  // the time between samples, by which missing ones are found
+  interval: Interval?,  // the time between samples, by which missing ones are found
   binary: Bool,  // read 10-byte records: i64 microseconds and a half float, little-endian
+  library: Bool,  // RECORDING is a folder, whose index.txt lists the recordings and their intervals
 }
+  where library or interval is not none, "--interval is needed",
+    not library or interval is none, "--interval can't be given with --library",
+    not (library and binary), "--binary can't be given with --library",
+    not library or recording.file() is not none, "--library needs a folder, and not -"
 
 Options is cli.Cli {
   recording as "RECORDING", settings as "SETTINGS", interval as "-i --interval SECONDS"
@@ -26,12 +35,24 @@ type Files = List<cli.File> where it.size > 0
 
 type BadInput { message: Text }
 
+fn mistake_in(name: Str, error: FileError) -> BadInput {
+  place = if error.line_number is some(number) { ": line {number}" } else { "" }
+  BadInput { message: "{name}{place}: {error.message}" }
+}
+
 fn read_settings(file: cli.File) -> Settings {
   text = io.read_text(file.path())
-  settings.parse(text) catch e {
-    place = if e.line_number is some(number) { ": line {number}" } else { "" }
-    fail BadInput { message: "{file.text()}{place}: {e.message}" }
-  }
+  settings.parse(text) catch e { fail mistake_in(file.text(), e) }
+}
+
+fn read_candidates(files: [cli.File]) -> List<Candidate> {
+  files.map(file => Candidate { name: file.text(), settings: read_settings(file) })
+}
+
+fn read_index(folder: Path) -> List<Entry> {
+  path: Path = "{folder}/index.txt"
+  text = io.read_text(path)
+  index.parse(text) catch e { fail mistake_in(path.display(), e) }
 }
 
 fn read_lines(take input: io.Reader, name: Str, edit study: Study) {
@@ -58,18 +79,75 @@ fn read_records(take input: io.Reader, name: Str, edit study: Study) {
   }
 }
 
-fn run(options: Options) -> Text {
+// Replays one recording from its start. The names are those to use in a message.
+fn replay(
+  take input: io.Reader,
+  format: Format,
+  interval: Interval,
+  candidates: [Candidate],
+  name: Str,
+  interval_name: Str,
+) -> (Summary, List<(Text, Outcome)>) {
+  var study = Study(candidates, interval)
+  match format {
+    :text => read_lines(input, name, edit study)
+    :binary => read_records(input, name, edit study)
+  }
+
+  study.finish() catch failure {
+    message: Text = match failure {
+      recording.Problem(problem) => problem.message
+      recording.MostlyGaps(counts) => counts.message(interval_name)
+    }
+
+    fail BadInput { message: "{name}: {message}" }
+  }
+}
+
+fn run_alone(options: Options) -> Text {
   // The study is of the interval that was asked for, with a candidate for each file.
   claim before Study.finish(finished) {
     finished.decoder.interval == options.interval
       and finished.candidates.size == options.settings.size
   }
 
-  // The text is the report of that study, and nothing is printed on the way.
-  claim never uses Console
+  // The text is the report of that study.
   claim if succeeds {
     any Study.finish returned findings { result == report.text(findings.0, findings.1) }
   }
+
+  candidates = read_candidates(options.settings)
+  interval = options.interval else panic("Options has an interval unless it's for a library")
+  format: Format = if options.binary { :binary } else { :text }
+  name = options.recording.file()?.text() else "standard input"
+  input = io.reader_or_stdin(options.recording.path())
+  (summary, outcomes) = replay(input, format, interval, candidates, name, "--interval")
+  report.text(summary, outcomes)
+}
+
+fn run_library(options: Options) -> Text {
+  candidates = read_candidates(options.settings)
+  folder = options.recording.path() else panic("Options has a folder if it's for a library")
+  var text = ""
+  for entry in read_index(folder) {
+    path: Path = "{folder}/{system.decode_file_name(entry.file)}"
+    (summary, outcomes) = replay(
+      io.reader(path),
+      entry.format,
+      entry.interval,
+      candidates,
+      path.display(),
+      "interval_s",
+    )
+    text.add(report.library_part(entry.file, summary, outcomes))
+  }
+
+  text
+}
+
+fn run(options: Options) -> Text {
+  // Nothing is printed on the way.
+  claim never uses Console
 
   // Nothing that was refused, or couldn't be read, is passed over.
   claim if succeeds {
@@ -80,26 +158,7 @@ fn run(options: Options) -> Text {
       and io.Reader.fill never failed
   }
 
-  candidates =
-    options.settings.map(file => Candidate { name: file.text(), settings: read_settings(file) })
-  var study = Study(candidates, options.interval)
-
-  name = options.recording.file()?.text() else "standard input"
-  input = io.reader_or_stdin(options.recording.path())
-  if options.binary {
-    read_records(input, name, edit study)
-  } else {
-    read_lines(input, name, edit study)
-  }
-
-  (summary, outcomes) = study.finish() catch failure {
-    match failure {
-      recording.Problem(problem) => fail BadInput { message: "{name}: {problem.message}" }
-      recording.MostlyGaps(counts) => fail BadInput { message: "{name}: {counts.message()}" }
-    }
-  }
-
-  report.text(summary, outcomes)
+  if options.library { run_library(options) } else { run_alone(options) }
 }
 
 fn report_error(exit_code: u8, message: Str) -> u8 {

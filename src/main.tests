@@ -733,3 +733,129 @@ test "a report that can't be written exits with 3" with scenarios {
     expect process.wait_for_exit(1m) == 3
   })
 }
+
+// Two events, one that needs 2400 kW shed and one that should be ridden through.
+const events_index = """
+  recording file=storm.csv interval_s=1 min_kw=2400
+  recording file=fault.csv interval_s=0.5 max_kw=0
+  """
+
+fn two_feeders(first_delay: Str, second_delay: Str) -> Text {
+  """
+    system load_kw=12000
+    stage trip_hz=59.3 restore_hz=59.8 delay_s={first_delay} load_kw=1200
+    stage trip_hz=58.9 restore_hz=59.7 delay_s={second_delay} load_kw=1200
+    """
+}
+
+fn with_library(scene: fn()) {
+  storm = "100,0x5380 101,0x5360 102,0x5350 103,0x5350 104,0x5360 105,0x5380 106,0x5380 107,0x5380"
+  fault = "0,0x5380 0.5,0x5360 1,0x5360 1.5,0x5380 2,0x5380 2.5,0x5380"
+  with_tool(() => {
+    write_file("events/index.txt", events_index)
+    write_file("events/storm.csv", lines_of(storm))
+    write_file("events/fault.csv", lines_of(fault))
+    write_file("slow.settings", two_feeders("2", "3"))
+    write_file("middle.settings", two_feeders("1", "1"))
+    write_file("fast.settings", two_feeders("0.5", "0.5"))
+    scene()
+  })
+}
+
+test "a library's report begins with what each recording gives alone" with scenarios {
+  files = each("fast.settings", "slow.settings fast.settings")
+  with_library(() => {
+    write_file("events/dip.bin", record(0, 0x5350) + record(2_000_000, 0x5350))
+    write_file(
+      "events/index.txt",
+      "recording file=dip.bin interval_s=2 format=binary\n{events_index}",
+    )
+    parts = "Recording dip.bin\n{run_command("--binary -i 2 events/dip.bin {files}").stdout}\n"
+      + "Recording storm.csv\n{run_command("-i 1 events/storm.csv {files}").stdout}\n"
+      + "Recording fault.csv\n{run_command("-i 0.5 events/fault.csv {files}").stdout}\n"
+    printed = run_command("--library events {files}")
+    expect printed.exit_code == 0 and printed.stdout.starts_with(parts)
+  })
+}
+
+test "a library takes no interval, format or standard input" with scenarios {
+  with_library(() => {
+    expect run_command("--library -i 1 events two")
+      == refused(2, "--interval can't be given with --library (see --help)")
+    expect run_command("--library --binary events two")
+      == refused(2, "--binary can't be given with --library (see --help)")
+    expect run_command("--library - two")
+      == refused(2, "--library needs a folder, and not - (see --help)")
+    expect run_command("events two") == refused(2, "--interval is needed (see --help)")
+    result = run_command(each("--library", "--library events"))
+    expect result.exit_code == 2 and result.stdout == ""
+  })
+}
+
+test "a name that's listed twice is refused before any recording is read" with scenarios {
+  with_library(() => {
+    write_file(
+      "events/index.txt",
+      events_index.replace("fault", "lost")
+        + "\nrecording file=storm.csv interval_s=1 min_kw=2400\n",
+    )
+    expect run_command("--library events fast.settings")
+      == refused(1, "events/index.txt: line 3: storm.csv is already listed")
+  })
+}
+
+test "an index can't name a file outside its folder" with scenarios {
+  with_library(() => {
+    write_file("outside.csv", lines_of("0,0x5380 1,0x5380"))
+    write_file("events/index.txt", events_index.replace("fault.csv", "../outside.csv"))
+    expect run_command("--library events fast.settings") == refused(
+      1,
+      "events/index.txt: line 2: file must be the plain name of a file in the library's folder",
+    )
+  })
+}
+
+test "a library's recording that's mostly gaps says to check interval_s" with scenarios {
+  with_library(() => {
+    write_file("events/index.txt", events_index.replace("0.5", "0.1"))
+    expect run_command("--library events fast.settings") == refused(
+      1,
+      "events/fault.csv: most steps between samples are gaps (5 gaps in 5 steps), so check interval_s",
+    )
+  })
+}
+
+test "a recording or an index that can't be read gives no report" with scenarios {
+  with_library(() => {
+    write_file("events/index.txt", events_index.replace("fault", "lost"))
+    expect run_command("--library events fast.settings")
+      == refused(2, "events/lost.csv: no such file or folder")
+    expect run_command("--library x fast.settings")
+      == refused(2, "x/index.txt: no such file or folder")
+  })
+}
+
+test "the first failure is given, of the settings, the index and each recording in turn"
+    with scenarios {
+  with_library(() => {
+    write_file("events/index.txt", "")
+    expect run_command("--library events two bad")
+      == refused(1, "bad: line 2: expected system or stage, but found stag")
+    expect run_command("--library events two")
+      == refused(1, "events/index.txt: there are no recordings")
+
+    write_file("events/text", "0,0x5380\n0,0x5380")
+    write_file("events/binary", record(0, 0x5380) + [0])
+    text = "recording file=text interval_s=1\n"
+    binary = "recording file=binary interval_s=1 format=binary\n"
+    lost = "recording file=lost interval_s=1\n"
+    write_file("events/index.txt", text + binary + lost)
+    expect run_command("--library events two")
+      == refused(1, "events/text: line 2: the time isn't later than that of the sample before")
+    write_file("events/index.txt", binary + lost + text)
+    expect run_command("--library events two")
+      == refused(1, "events/binary: record 2: the recording ends partway through it")
+    write_file("events/index.txt", lost + text + binary)
+    expect run_command("--library events two") == refused(2, "events/lost: no such file or folder")
+  })
+}

@@ -28,9 +28,10 @@ pub table Problem | message: Str {
 // The interval is too short for the recording, so hardly any delay could pass.
 pub data MostlyGaps { gaps: Int, steps: Int }
 
-pub fn MostlyGaps.message(self) -> Text {
+// `interval_name` is what the user set the interval by.
+pub fn MostlyGaps.message(self, interval_name: Str) -> Text {
   counts = "{@gaps.with_noun("gap", "gaps")} in {@steps.with_noun("step", "steps")}"
-  "most steps between samples are gaps ({counts}), so check --interval"
+  "most steps between samples are gaps ({counts}), so check {interval_name}"
 }
 
 pub data Summary { start: Time, end: Time, samples: Int, without_reading: Int, gaps: Int }

@@ -22,6 +22,13 @@ pub fn text(summary: Summary, outcomes: [(Text, Outcome)]) -> Text {
   report
 }
 
+// One recording's part of a library's report.
+pub fn library_part(file: Str, summary: Summary, outcomes: [(Text, Outcome)]) -> Text {
+  proved require summary.gaps <= (summary.samples - 1) - summary.gaps
+
+  "Recording {printf.replace_control_chars(file)}\n{text(summary, outcomes)}\n"
+}
+
 fn recording_line(summary: Summary) -> Text {
   "{summary.samples.with_noun("sample", "samples")} from {seconds(summary.start)} to {seconds(summary.end)}, "
     + "{summary.without_reading.with_commas()} without a reading, {summary.gaps.with_noun("gap", "gaps")}\n"
