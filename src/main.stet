@@ -10,6 +10,7 @@ import ./index { Entry }
 import ./outcome { Outcome }
 import ./recording { Format, Summary, record_size }
 import ./report
+import ./scorecard { Scorecard }
 import ./settings { Settings }
 import ./study { Candidate, Study }
 import ./units { Interval }
@@ -128,8 +129,9 @@ fn run_alone(options: Options) -> Text {
 fn run_library(options: Options) -> Text {
   candidates = read_candidates(options.settings)
   folder = options.recording.path() else panic("Options has a folder if it's for a library")
-  var text = ""
-  for entry in read_index(folder) {
+  entries = read_index(folder)
+  var text = "", cards = candidates.map(candidate => Scorecard(candidate.name))
+  for entry in entries {
     path: Path = "{folder}/{system.decode_file_name(entry.file)}"
     (summary, outcomes) = replay(
       io.reader(path),
@@ -140,8 +142,10 @@ fn run_library(options: Options) -> Text {
       "interval_s",
     )
     text.add(report.library_part(entry.file, summary, outcomes))
+    for i, edit card in cards { card.add(outcomes[i].1) }
   }
 
+  text.add(report.library_totals(entries.size, cards))
   text
 }
 

@@ -859,3 +859,90 @@ test "the first failure is given, of the settings, the index and each recording 
     expect run_command("--library events two") == refused(2, "events/lost: no such file or folder")
   })
 }
+
+// Returns a library's report from its totals on.
+fn totals_of(printed: CommandResult) -> Text {
+  expect printed.exit_code == 0 and printed.stderr == ""
+  "Totals{printed.stdout.cut_text("\n\nTotals").1 else panic("there are no totals")}"
+}
+
+test "no timer or shed carries over, and an open outage anywhere makes the longest at least"
+    with scenarios {
+  with_tool(() => {
+    write_file(
+      "events/index.txt",
+      "recording file=first.csv interval_s=1\nrecording file=second.csv interval_s=1\n",
+    )
+    write_file("events/first.csv", lines_of("0,0x5380 1,0x5340 2,0x5340"))
+    write_file(
+      "events/second.csv",
+      lines_of("3,0x5340 4,0x5340 5,0x5380 6,0x5378 7,0x5380 8,0x5380"),
+    )
+    write_file(
+      "two.settings",
+      """
+        system load_kw=10000
+        stage trip_hz=59.5 restore_hz=59.9 delay_s=1 load_kw=900
+        stage trip_hz=59 restore_hz=59.8 delay_s=2 load_kw=1800
+        """,
+    )
+    expected = """
+      Recording first.csv
+      3 samples from 0 s to 2 s, 0 without a reading, 0 gaps
+
+      two.settings
+      time (s)  event  stage  frequency (Hz)  connected (kW)
+      2.000000  shed       1        58.00000        9100.000
+      Load lost: 900 kW at the peak, 0.000 kWh in all
+      Longest outage: 0 s, from 2 s to the end of the recording
+
+      Recording second.csv
+      6 samples from 3 s to 8 s, 0 without a reading, 0 gaps
+
+      two.settings
+      time (s)  event    stage  frequency (Hz)  connected (kW)
+      4.000000  shed         1        58.00000        9100.000
+      8.000000  restore      1        60.00000       10000.000
+      Load lost: 900 kW at the peak, 1.000 kWh in all
+      Longest outage: 4 s, from 4 s to 8 s
+
+      Totals for 2 recordings
+      settings      sheds  peak (kW)  lost (kWh)  longest outage (s)  stages held back
+      two.settings      2    900.000       1.000   at least 4.000000                 0
+
+      """
+    expect run_command("--library events two.settings") == CommandResult { stdout: expected }
+  })
+}
+
+test "a library of one recording has totals too" with scenarios {
+  with_library(() => {
+    write_file("events/index.txt", "recording file=fault.csv interval_s=0.5")
+    expect totals_of(run_command("--library events slow.settings fast.settings")) == """
+      Totals for 1 recording
+      settings       sheds  peak (kW)  lost (kWh)  longest outage (s)  stages held back
+      slow.settings      0      0.000       0.000                none                 0
+      fast.settings      1   1200.000       0.333            1.000000                 0
+
+      """
+  })
+}
+
+// Each recording loses 1.8e37 microjoules, and an i128 holds 1.7e38.
+test "the largest losses add up exactly" with scenarios {
+  with_tool(() => {
+    write_file(
+      "all",
+      "system load_kw=9e15\nstage trip_hz=59.3 restore_hz=60 delay_s=0 load_kw=9e15",
+    )
+    var listed = ""
+    for number in 0..20 {
+      write_file("events/{number}", lines_of("-1e12,0x5340 0,0x5340 1e12,0x5340"))
+      listed.add("recording file={number} interval_s=1e12\n")
+    }
+
+    write_file("events/index.txt", listed)
+    expect totals_of(run_command("--library events all"))
+      .contains(" 20  9000000000000000.000  100000000000000000000000000.000  at least ")
+  })
+}

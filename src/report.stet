@@ -1,11 +1,16 @@
 // The text that the tool prints.
 import printf
 import unicode
+import ./energy { Energy }
 import ./outcome { Event, Outage, Outcome }
 import ./recording { Summary }
+import ./scorecard { Scorecard }
+import ./totals { Totals }
 import ./units { Kilowatts, Seconds }
 
-const microjoules_per_watt_hour = 3_600_000_000
+const comparison_headings: List<Text> = [
+  "settings", "sheds", "peak (kW)", "lost (kWh)", "longest outage (s)", "stages held back",
+]
 
 // Each outcome comes with the name of its settings file.
 pub fn text(summary: Summary, outcomes: [(Text, Outcome)]) -> Text {
@@ -27,6 +32,13 @@ pub fn library_part(file: Str, summary: Summary, outcomes: [(Text, Outcome)]) ->
   proved require summary.gaps <= (summary.samples - 1) - summary.gaps
 
   "Recording {printf.replace_control_chars(file)}\n{text(summary, outcomes)}\n"
+}
+
+// The end of a library's report.
+pub fn library_totals(recordings: Int, cards: [Scorecard]) -> Text {
+  rows = cards.map(card => comparison_row(card.name, card.totals))
+  "Totals for {recordings.with_noun("recording", "recordings")}\n"
+    + named_rows(comparison_headings, rows)
 }
 
 fn recording_line(summary: Summary) -> Text {
@@ -62,22 +74,26 @@ fn event_table(events: [Event]) -> Text {
 }
 
 fn comparison_table(outcomes: [(Text, Outcome)]) -> Text {
-  var rows: List<List<Text>> = [
-    ["settings", "sheds", "peak (kW)", "lost (kWh)", "longest outage (s)", "stages held back"],
-  ]
-  for (name, outcome) in outcomes {
-    sheds = outcome.events.count(event => event.action is :shed)
-    longest = match outcome.longest_outage {
-      some(outage) if outcome.ends_with_load_shed() => "at least {outage.length()}"
-      some(outage) => "{outage.length()}"
-      none => "none"
-    }
+  rows = outcomes.map(((name, outcome)) => comparison_row(name, Totals.of(outcome)))
+  named_rows(comparison_headings, rows)
+}
 
-    held_back = outcome.first_held_back.count(first => first is not none)
-    rows.push([name, "{sheds}", "{outcome.peak_shed}", lost_kwh(outcome), longest, "{held_back}"])
+fn comparison_row(name: Str, totals: Totals) -> List<Text> {
+  longest = match totals.longest_outage {
+    some(length) if totals.ends_with_load_shed => "at least {length}"
+    some(length) => "{length}"
+    none => "none"
   }
 
-  unicode.format_table(rows, [:left, :right, :right, :right, :right, :right])
+  lost = kilowatt_hours(totals.lost)
+  [name, "{totals.sheds}", "{totals.peak_shed}", lost, longest, "{totals.held_back.size}"]
+}
+
+// The names in the first column are aligned left, and the figures right.
+fn named_rows(headings: List<Text>, rows: List<List<Text>>) -> Text {
+  alignments =
+    List<unicode.Align>.filled_by(headings.size, column => if column == 0 { :left } else { :right })
+  unicode.format_table([headings] + rows, alignments)
 }
 
 fn outage_text(outage: Outage, ends_with_load_shed: Bool) -> Text {
@@ -92,9 +108,11 @@ fn outage_text(outage: Outage, ends_with_load_shed: Bool) -> Text {
   "{seconds(outage.length())}, from {seconds(outage.start)} to {end}"
 }
 
+fn lost_kwh(outcome: Outcome) -> Text { kilowatt_hours(Energy {}.plus(outcome.lost_microjoules)) }
+
 // Rounds to the nearest watt-hour, which may not fit in a Decimal.
-fn lost_kwh(outcome: Outcome) -> Text {
-  watt_hours = outcome.lost_microjoules.div_round(microjoules_per_watt_hour, :half_up) else never
+fn kilowatt_hours(energy: Energy) -> Text {
+  watt_hours = energy.nearest_watt_hours()
   "{watt_hours / 1000}.{Int(watt_hours % 1000).zero_pad(3)}"
 }
 
