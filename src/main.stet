@@ -142,7 +142,7 @@ fn run_library(options: Options) -> Text {
       "interval_s",
     )
     text.add(report.library_part(entry.file, summary, outcomes))
-    for i, edit card in cards { card.add(outcomes[i].1) }
+    for i, edit card in cards { card.add(entry, outcomes[i].1) }
   }
 
   text.add(report.library_totals(entries.size, cards))

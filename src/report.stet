@@ -4,7 +4,7 @@ import unicode
 import ./energy { Energy }
 import ./outcome { Event, Outage, Outcome }
 import ./recording { Summary }
-import ./scorecard { Scorecard }
+import ./scorecard { Miss, Scorecard }
 import ./totals { Totals }
 import ./units { Kilowatts, Seconds }
 
@@ -36,9 +36,24 @@ pub fn library_part(file: Str, summary: Summary, outcomes: [(Text, Outcome)]) ->
 
 // The end of a library's report.
 pub fn library_totals(recordings: Int, cards: [Scorecard]) -> Text {
-  rows = cards.map(card => comparison_row(card.name, card.totals))
-  "Totals for {recordings.with_noun("recording", "recordings")}\n"
-    + named_rows(comparison_headings, rows)
+  rows = cards.map(card => comparison_row(card.name, card.totals) + ["{card.misses.size}"])
+  var report = "Totals for {recordings.with_noun("recording", "recordings")}\n"
+  report.add(named_rows(comparison_headings + ["misses"], rows))
+  for card in cards {
+    for miss in card.misses { report.add(miss_line(card.name, miss)) }
+  }
+
+  report
+}
+
+fn miss_line(name: Str, miss: Miss) -> Text {
+  (amount, limit) = match miss.side {
+    :too_little => ("too little", "at least")
+    :too_much => ("too much", "at most")
+  }
+
+  printf.replace_control_chars("{name} shed {amount} in {miss.file}")
+    + ": {kilowatts(miss.peak)} at the peak, against {limit} {kilowatts(miss.bound)}.\n"
 }
 
 fn recording_line(summary: Summary) -> Text {
