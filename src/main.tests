@@ -1,7 +1,7 @@
 // These tests run the real main on a simulated machine.
 import random
 import server/scenarios { CommandResult, run_command, start_command, write_file }
-import ./model { Recorder, SettingsPlan, StagePlan, Stretch }
+import ./model { BoundPlan, ListingPlan, Recorder, SettingsPlan, StagePlan, Stretch }
 import ./model_text
 import ./units { Seconds }
 
@@ -62,8 +62,8 @@ fn refused(exit_code: u8, message: Str) -> CommandResult {
   CommandResult { exit_code, stderr: "shedder: {message}\n" }
 }
 
-fn mostly_gaps(name: Str, counts: Str) -> CommandResult {
-  refused(1, "{name}: most steps between samples are gaps ({counts}), so check --interval")
+fn mostly_gaps(name: Str, counts: Str, to_check: Str = "--interval") -> CommandResult {
+  refused(1, "{name}: most steps between samples are gaps ({counts}), so check {to_check}")
 }
 
 test "every shed and restore is printed, and then the totals" with scenarios {
@@ -818,10 +818,8 @@ test "an index can't name a file outside its folder" with scenarios {
 test "a library's recording that's mostly gaps says to check interval_s" with scenarios {
   with_library(() => {
     write_file("events/index.txt", events_index.replace("0.5", "0.1"))
-    expect run_command("--library events fast.settings") == refused(
-      1,
-      "events/fault.csv: most steps between samples are gaps (5 gaps in 5 steps), so check interval_s",
-    )
+    expect run_command("--library events fast.settings")
+      == mostly_gaps("events/fault.csv", "5 gaps in 5 steps", "interval_s")
   })
 }
 
@@ -1134,4 +1132,86 @@ test "a name can't put control characters in the report" with scenarios {
     expect printed.starts_with("Recording a\u{fffd}b\n")
     expect printed.contains("two shed too little in a\u{fffd}b: 0 kW")
   })
+}
+
+// Runs the command on a library, and returns what the model prints. The candidates' delays suit the
+// first recording's interval.
+fn expect_model_library(plans: [SettingsPlan], listed: [ListingPlan]) -> Text {
+  candidates = plans.map(plan => model.settings_of(plan, listed[0].recorder))
+  listings = listed.map(plan => model.listing_of(plan, candidates))
+  var expected = CommandResult { stdout: model_text.library_report(candidates, listings) }
+  for at, listing in listings {
+    counts = model_text.refusal(listing.readings, listing.interval) else continue
+    expected = mostly_gaps("events/{model_text.file_of(at)}", counts, "interval_s")
+    break
+  }
+
+  with_tool(() => {
+    var arguments = "--library events"
+    for number, candidate in candidates {
+      write_file(model_text.name_of(number), model_text.settings_file(candidate))
+      arguments.add(" {model_text.name_of(number)}")
+    }
+
+    write_file("events/index.txt", model_text.index_file(listings))
+    for at, listing in listings {
+      path = "events/{model_text.file_of(at)}"
+      if listing.is_binary {
+        write_file(path, model_text.binary_recording(listing.readings))
+      } else {
+        write_file(path, model_text.text_recording(listing.readings))
+      }
+    }
+
+    printed = run_command(arguments)
+    expect CommandResult { ..printed, stdout: model_text.unaligned(printed.stdout) } == expected
+  })
+
+  expected.stdout
+}
+
+test "the command prints the model's report for a library" (
+  plan: SettingsPlan,
+  rival: SettingsPlan?,
+  first: ListingPlan,
+  others: List<ListingPlan>,
+) with scenarios {
+  var plans: List<SettingsPlan> = [plan], listed: List<ListingPlan> = [first]
+  if rival is some(other) { plans.push(other) }
+  listed.extend(others.first_items(3))
+  _ = expect_model_library(plans, listed)
+}
+
+// Generated libraries are small, and often have a recording that's refused.
+test "the command prints the model's report for a busy library" with scenarios {
+  var rng = random.new(each(0..5))
+  plans = List.filled_by(3, _ => SettingsPlan {
+    first: random_stage(edit rng),
+    others: List.filled_by(3, _ => random_stage(edit rng)),
+    spare: 0,
+  })
+
+  listed = List.filled_by(30, _ => ListingPlan {
+    recorder: Recorder.all[rng.below(Recorder.all.size)],
+    stretches: List<Stretch>.filled_by(rng.below(9), _ => :hold(rng.below(5), rng.below(4))),
+    is_binary: rng.below(2) == 0,
+    least: BoundPlan { candidate: rng.below(3), nudge: rng.below(3) - 1 },
+    most: BoundPlan { candidate: rng.below(3), nudge: rng.below(3) - 1 },
+  })
+
+  expected = expect_model_library(plans, listed)
+  expect expected.contains("too little") and expected.contains("too much")
+  expect expected.contains("held back by")
+}
+
+fn random_stage(edit rng: random.Rng) -> StagePlan {
+  StagePlan {
+    trip: rng.below(5),
+    trip_nudge: 0,
+    band: rng.below(4),
+    restore_nudge: 0,
+    delay: rng.below(4),
+    delay_nudge: 0,
+    feeder: model.Feeder.all[rng.below(model.Feeder.all.size)],
+  }
 }

@@ -39,6 +39,26 @@ pub data SettingsPlan { first: StagePlan, others: List<StagePlan>, spare: Small 
 // `late` puts the next sample at the very edge of a gap.
 pub type Stretch = hold(Level, Small) | nan | dropout | late(Nudge) | early
 
+// Each bound is on, or a watt off, the peak of one of the candidates.
+pub data BoundPlan { candidate: Small, nudge: Nudge }
+
+pub data ListingPlan {
+  recorder: Recorder,
+  stretches: List<Stretch>,
+  is_binary: Bool,
+  least: BoundPlan?,
+  most: BoundPlan?,
+}
+
+// One of a library's recordings, with its bounds in watts.
+pub data Listing {
+  readings: List<Reading>,
+  interval: Int,
+  is_binary: Bool,
+  least: Int?,
+  most: Int?,
+}
+
 pub data Stage { trip: Int, restore: Int, delay: Int, load: Int }
 pub data Settings { system_load: Int, stages: List<Stage> }
 pub data Reading { time: Int, microhertz: Int? }
@@ -107,6 +127,20 @@ pub fn readings_of(stretches: [Stretch], recorder: Recorder) -> List<Reading> {
   }
 
   readings
+}
+
+pub fn listing_of(plan: ListingPlan, candidates: [Settings]) -> Listing {
+  readings = readings_of(plan.stretches, plan.recorder)
+  interval = plan.recorder.interval
+  peaks = candidates.map(settings => replay(settings, readings, interval).peak)
+  var least = plan.least.map(bound => watts_of(bound, peaks))
+  var most = plan.most.map(bound => watts_of(bound, peaks))
+  if least is some(low) and most is some(high) and low > high { swap(edit least, edit most) }
+  Listing { readings, interval, is_binary: plan.is_binary, least, most }
+}
+
+fn watts_of(bound: BoundPlan, peaks: [Int]) -> Int {
+  max(0, peaks[bound.candidate % peaks.size] + bound.nudge)
 }
 
 pub fn follows_gap(readings: [Reading], at: Int, interval: Int) -> Bool {

@@ -1,6 +1,6 @@
 // Writes the model's inputs as the command's files, and its results as the command's report. It
 // calls none of the program's code either.
-import ./model { Reading, Result, Settings }
+import ./model { Listing, Reading, Result, Settings }
 
 // Writes a count of millionths or thousandths with all of its places.
 fn fixed(units: Int, places: Int) -> Text {
@@ -56,6 +56,21 @@ pub fn binary_recording(readings: [Reading]) -> List<u8> {
 
 pub fn name_of(candidate: Int) -> Text { "plan{candidate}" }
 
+pub fn file_of(listing: Int) -> Text { "event{listing}" }
+
+pub fn index_file(listings: [Listing]) -> Text {
+  var text = ""
+  for at, listing in listings {
+    text.add("recording file={file_of(at)} interval_s={short(listing.interval)}")
+    if listing.is_binary { text.add(" format=binary") }
+    if listing.least is some(watts) { text.add(" min_kw={short(watts, 3)}") }
+    if listing.most is some(watts) { text.add(" max_kw={short(watts, 3)}") }
+    text.add("\n")
+  }
+
+  text
+}
+
 fn gap_count(readings: [Reading], interval: Int) -> Int {
   List
     .filled_by(readings.size, at => model.follows_gap(readings, at, interval))
@@ -84,6 +99,55 @@ pub fn report(candidates: [Settings], readings: [Reading], interval: Int) -> Tex
   }
 
   if candidates.size > 1 { text + comparison } else { text }
+}
+
+pub fn library_report(candidates: [Settings], listings: [Listing]) -> Text {
+  var text = "", miss_lines = ""
+  for at, listing in listings {
+    text.add("Recording {file_of(at)}\n{report(candidates, listing.readings, listing.interval)}\n")
+  }
+
+  text.add("Totals for {listings.size} recording{if listings.size == 1 { "" } else { "s" }}\n")
+  text.add("settings sheds peak (kW) lost (kWh) longest outage (s) stages held back misses\n")
+  for index, settings in candidates {
+    results = listings.map(listing => model.replay(settings, listing.readings, listing.interval))
+    all = combined(results)
+    held = held_back_lines(all, settings.stages.size)
+    misses = misses_of(results, listings)
+    text.add("{name_of(index)} {comparison_row(all)} {held.size} {misses.size}\n")
+    for miss in misses { miss_lines.add("{name_of(index)} shed {miss}\n") }
+  }
+
+  text + miss_lines
+}
+
+// As though all of it had happened in one recording.
+fn combined(results: [Result]) -> Result {
+  Result {
+    events: results.flat_map(result => result.events),
+    peak: results.map(result => result.peak).max() else 0,
+    microjoules: results.sum(result => result.microjoules),
+    longest: results
+      .filter_map(result => result.longest)
+      .max_by(outage => outage.end - outage.start),
+    left_off: results.sum(result => result.left_off),
+    holds: results.flat_map(result => result.holds),
+  }
+}
+
+fn misses_of(results: [Result], listings: [Listing]) -> List<Text> {
+  var misses = List<Text>()
+  for at, Result { peak, .. } in results {
+    place = "in {file_of(at)}: {short(peak, 3)} kW at the peak, against"
+    (least, most) = (listings[at].least else 0, listings[at].most else peak)
+    if peak < least {
+      misses.push("too little {place} at least {short(least, 3)} kW.")
+    }
+
+    if peak > most { misses.push("too much {place} at most {short(most, 3)} kW.") }
+  }
+
+  misses
 }
 
 pub fn unaligned(text: Str) -> Text {
