@@ -7,7 +7,11 @@ const microjoules_per_watt_hour = 3_600_000_000
 pub data Energy { watt_hours: i128 = 0, microjoules: Int = 0 }
   where 0 <= microjoules < microjoules_per_watt_hour
 
+pub spec fn Energy.in_microjoules(self) -> Int { @watt_hours * 3_600_000_000 + @microjoules }
+
 pub fn Energy.plus(self, microjoules: i128) -> Energy {
+  claim result.in_microjoules() == @in_microjoules() + microjoules
+
   sum = @microjoules + microjoules
   Energy {
     watt_hours: @watt_hours + sum.floor_div(microjoules_per_watt_hour),
@@ -17,6 +21,8 @@ pub fn Energy.plus(self, microjoules: i128) -> Energy {
 
 // A half is rounded up.
 pub fn Energy.nearest_watt_hours(self) -> i128 {
+  claim -1_800_000_000 < result * 3_600_000_000 - @in_microjoules() <= 1_800_000_000
+
   if 2 * @microjoules >= microjoules_per_watt_hour { @watt_hours + 1 } else { @watt_hours }
 }
 

@@ -9,18 +9,59 @@ pub type Side = too_little | too_much
 // In the recording `file`, the peak that was shed was on the wrong side of `bound`.
 pub data Miss { file: Text, peak: Kilowatts, side: Side, bound: Kilowatts }
 
-// It keeps none of the events, so a library can have any number of recordings.
+// It keeps none of the events, so a library can have any number of recordings. `entries` is
+// the recordings so far, and only proofs keep it.
 pub type Scorecard {
   pub readonly name: Text,
   pub readonly totals: Totals,
   pub readonly misses: List<Miss>,
+  pub readonly entries: ProofOnly<List<Entry>>,
+}
+  claim lists_misses(@misses, @entries, @totals.outcomes)
+
+// There's one miss for each recording whose peak is outside its bounds, in order, and no other.
+spec fn lists_misses(misses: [Miss], entries: [Entry], outcomes: [Outcome]) -> Bool {
+  decreases entries.size
+  claim if result { entries.size == outcomes.size }
+
+  entry = entries.last() else return misses.size == 0 and outcomes.size == 0
+  if outcomes.size == 0 { return false }
+  peak = outcomes[outcomes.size - 1].peak_shed
+  (earlier_entries, earlier_outcomes) = (entries[..entries.size - 1], outcomes[..outcomes.size - 1])
+  if is_within(peak, entry) {
+    return lists_misses(misses, earlier_entries, earlier_outcomes)
+  }
+
+  miss = misses.last() else return false
+  is_true_of(miss, entry, peak)
+    and lists_misses(misses[..misses.size - 1], earlier_entries, earlier_outcomes)
 }
 
-pub fn Scorecard.new(name: Str) -> Scorecard { Scorecard { name, totals: Totals(), misses: [] } }
+spec fn is_within(peak: Kilowatts, entry: Entry) -> Bool {
+  (entry.bounds.least else peak) <= peak <= (entry.bounds.most else peak)
+}
+
+// Nobody is told to shed more where they shed too much, or the other way around.
+spec fn is_true_of(miss: Miss, entry: Entry, peak: Kilowatts) -> Bool {
+  miss.file == entry.file and miss.peak == peak and match miss.side {
+    :too_little => entry.bounds.least == miss.bound and peak < miss.bound
+    :too_much => entry.bounds.most == miss.bound and peak > miss.bound
+  }
+}
+
+pub fn Scorecard.new(name: Str) -> Scorecard {
+  claim result.name == name and result.entries.size == 0
+
+  Scorecard { name, totals: Totals(), misses: [], entries: proof_only([]) }
+}
 
 pub fn Scorecard.add(edit self, entry: Entry, outcome: Outcome) {
+  claim @name == old @name and @entries == old @entries + [entry]
+  claim identical(@totals.outcomes, old @totals.outcomes + [outcome])
+
   @totals.add(outcome)
   if miss_of(entry, outcome.peak_shed) is some(miss) { @misses.push(miss) }
+  @entries = proof_only(@entries + [entry])
 }
 
 fn miss_of(entry: Entry, peak: Kilowatts) -> Miss? {
