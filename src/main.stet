@@ -47,10 +47,16 @@ fn read_settings(file: cli.File) -> Settings {
 }
 
 fn read_candidates(files: [cli.File]) -> List<Candidate> {
+  claim if succeeds {
+    result.size == files.size and settings.parse never failed and io.read_text never failed
+  }
+
   files.map(file => Candidate { name: file.text(), settings: read_settings(file) })
 }
 
 fn read_index(folder: Path) -> List<Entry> {
+  claim if succeeds { index.parse never failed and io.read_text never failed }
+
   path: Path = "{folder}/index.txt"
   text = io.read_text(path)
   index.parse(text) catch e { fail mistake_in(path.display(), e) }
@@ -89,6 +95,29 @@ fn replay(
   name: Str,
   interval_name: Str,
 ) -> (Summary, List<(Text, Outcome)>) {
+  // There's one new study, of just these candidates and this interval, and it gives the result.
+  claim before Study.finish(finished) {
+    finished.decoder.interval == interval and identical(finished.candidates, candidates)
+  }
+
+  claim if succeeds {
+    Study.new.calls.size == 1 and any Study.finish returned findings { identical(result, findings) }
+  }
+
+  claim if succeeds { 2 * result.0.gaps <= result.0.samples - 1 }
+  claim if succeeds {
+    result.1.size == candidates.size
+      and every i, candidate in candidates { result.1[i].0 == candidate.name }
+  }
+
+  claim if succeeds {
+    Study.add_line never failed
+      and Study.add_records never failed
+      and Study.finish never failed
+      and io.Reader.each_line never failed
+      and io.Reader.fill never failed
+  }
+
   var study = Study(candidates, interval)
   match format {
     :text => read_lines(input, name, edit study)
@@ -126,23 +155,93 @@ fn run_alone(options: Options) -> Text {
   report.text(summary, outcomes)
 }
 
+fn replay_listed(
+  folder: Path,
+  entry: Entry,
+  candidates: [Candidate],
+) -> (Summary, List<(Text, Outcome)>) {
+  // It's replayed as the index says.
+  claim before replay(_, format, interval, tried, _, _) {
+    format == entry.format and interval == entry.interval and identical(tried, candidates)
+  }
+
+  claim if succeeds {
+    any replay returned findings { identical(result, findings) }
+  }
+
+  // These pass on what `replay` claims, which keeps the proof of the library's loop quick.
+  claim if succeeds { 2 * result.0.gaps <= result.0.samples - 1 }
+  claim if succeeds {
+    result.1.size == candidates.size
+      and every i, candidate in candidates { result.1[i].0 == candidate.name }
+  }
+
+  claim if succeeds {
+    Study.add_line never failed
+      and Study.add_records never failed
+      and Study.finish never failed
+      and io.reader never failed
+      and io.Reader.each_line never failed
+      and io.Reader.fill never failed
+  }
+
+  path: Path = "{folder}/{system.decode_file_name(entry.file)}"
+  replay(io.reader(path), entry.format, entry.interval, candidates, path.display(), "interval_s")
+}
+
 fn run_library(options: Options) -> Text {
+  // Every recording is replayed through the same candidates.
+  claim before replay_listed(_, _, tried) {
+    last read_candidates returned candidates_read and identical(tried, candidates_read)
+  }
+
+  // A part is written from its own recording's findings, and those are what the scorecards get.
+  claim before report.library_part(file, summary, outcomes) {
+    last replay_listed(_, listed, _) returned findings
+      and file == listed.file
+      and summary == findings.0
+      and identical(outcomes, findings.1)
+  }
+
+  claim before scorecard.add_to_each(_, entry, outcomes) {
+    last replay_listed(_, listed, _) returned findings
+      and entry == listed
+      and identical(outcomes, findings.1)
+  }
+
+  // The totals have a scorecard for each settings file, which has had every recording in the index.
+  claim before report.library_totals(count, scorecards) {
+    scorecards.size == options.settings.size
+      and last read_index returned listed
+      and count == listed.size
+      and every card in scorecards { card.entries == listed }
+  }
+
+  // No report is given if the index or any recording is refused, or can't be read.
+  claim if succeeds {
+    settings.parse never failed
+      and index.parse never failed
+      and Study.add_line never failed
+      and Study.add_records never failed
+      and Study.finish never failed
+      and io.read_text never failed
+      and io.reader never failed
+      and io.Reader.each_line never failed
+      and io.Reader.fill never failed
+  }
+
   candidates = read_candidates(options.settings)
   folder = options.recording.path() else panic("Options has a folder if it's for a library")
   entries = read_index(folder)
   var text = "", cards = candidates.map(candidate => Scorecard(candidate.name))
-  for entry in entries {
-    path: Path = "{folder}/{system.decode_file_name(entry.file)}"
-    (summary, outcomes) = replay(
-      io.reader(path),
-      entry.format,
-      entry.interval,
-      candidates,
-      path.display(),
-      "interval_s",
-    )
+  for at, entry in entries {
+    invariant cards.size == candidates.size and every i, card in cards {
+      card.name == candidates[i].name and card.entries == entries[..at]
+    }
+
+    (summary, outcomes) = replay_listed(folder, entry, candidates)
     text.add(report.library_part(entry.file, summary, outcomes))
-    for i, edit card in cards { card.add(entry, outcomes[i].1) }
+    scorecard.add_to_each(edit cards, entry, outcomes)
   }
 
   text.add(report.library_totals(entries.size, cards))
@@ -150,8 +249,15 @@ fn run_library(options: Options) -> Text {
 }
 
 fn run(options: Options) -> Text {
-  // Nothing is printed on the way.
+  // The text is the kind of report that was asked for, and nothing is printed on the way.
   claim never uses Console
+  claim if succeeds {
+    if options.library {
+      any run_library(given) returned text { identical(given, options) and result == text }
+    } else {
+      any run_alone(given) returned text { identical(given, options) and result == text }
+    }
+  }
 
   // Nothing that was refused, or couldn't be read, is passed over.
   claim if succeeds {

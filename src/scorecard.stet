@@ -55,13 +55,27 @@ pub fn Scorecard.new(name: Str) -> Scorecard {
   Scorecard { name, totals: Totals(), misses: [], entries: proof_only([]) }
 }
 
-pub fn Scorecard.add(edit self, entry: Entry, outcome: Outcome) {
+fn Scorecard.add(edit self, entry: Entry, outcome: Outcome) {
   claim @name == old @name and @entries == old @entries + [entry]
   claim identical(@totals.outcomes, old @totals.outcomes + [outcome])
 
   @totals.add(outcome)
   if miss_of(entry, outcome.peak_shed) is some(miss) { @misses.push(miss) }
   @entries = proof_only(@entries + [entry])
+}
+
+// Takes one recording's outcomes, which are in the order of the cards.
+pub fn add_to_each(edit cards: List<Scorecard>, entry: Entry, outcomes: [(Text, Outcome)]) {
+  proved require outcomes.size == cards.size
+  proved require every i, card in cards { card.name == outcomes[i].0 }
+  claim cards.size == old cards.size
+  claim every i, card in cards {
+    card.name == (old cards)[i].name
+      and card.entries == (old cards)[i].entries + [entry]
+      and identical(card.totals.outcomes, (old cards)[i].totals.outcomes + [outcomes[i].1])
+  }
+
+  for i, edit card in cards { card.add(entry, outcomes[i].1) }
 }
 
 fn miss_of(entry: Entry, peak: Kilowatts) -> Miss? {
