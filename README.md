@@ -41,9 +41,9 @@ That prints:
 If a stage is still shed when the recording ends, the totals count up to the last sample. The line on
 the longest outage then says so, and the comparison gives it as "at least".
 
-It exits with 0 after a report, 1 for a mistake in a recording or a settings file or a recording
-that's mostly gaps, 2 for a wrong command line or a file that can't be read, and 3 if the report can't
-be written.
+It exits with 0 after a report, 1 for a mistake in a recording, a settings file or a library's index, or
+a recording that's mostly gaps, 2 for a wrong command line or a file that can't be read, and 3 if the
+report can't be written.
 
 ## Settings
 
@@ -84,6 +84,40 @@ up during a disturbance, so missing samples then go unnoticed.
 A week at 50 samples a second takes about a second as text, or 0.2 s as binary. Memory doesn't grow
 with the recording, but the report is held until the end, at about 330 bytes for each event.
 
+## A library of recordings
+
+    tmp/shedder --library examples examples/*.settings
+
+That replays each recording that the folder's `index.txt` lists, and takes no `--interval` or `--binary`.
+The index is written like settings, with a line for each recording:
+
+    recording file=storm.csv interval_s=0.1 min_kw=2400
+    recording file=fault.bin interval_s=0.02 format=binary max_kw=0
+
+`file` is a plain name in that folder, and may be listed only once. `interval_s` is that recording's
+`--interval`, and `format` is `text`, the default, or `binary`. `min_kw` and `max_kw` are optional bounds
+on the peak load that a candidate should shed, so `max_kw=0` means that the event should be ridden
+through. **The bounds judge how much was shed, and not how soon.** A candidate that sheds enough, but too
+late to save the grid, has no miss.
+
+Each recording starts with every stage connected and no timer running. The report gives its name and
+just what a run on it alone prints, and ends with the totals:
+
+    Totals for 1 recording
+    settings                   sheds  peak (kW)  lost (kWh)  longest outage (s)  stages held back  misses
+    examples/fast.settings         4   4200.000       8.767            8.800000                 0       0
+    examples/patient.settings      2   2400.000       5.400            8.800000                 0       1
+    examples/patient.settings shed too little in generator-loss.csv: 2400 kW at the peak, against at least 3000 kW.
+
+The sheds and the energy are sums, and the peak and the outage are the largest in any recording. The
+outage is "at least" if load is still shed at the end of any of them. A stage that was held back in
+several counts once. A *miss* is a recording where the peak is below `min_kw` or above `max_kw`, and
+doesn't change the exit code.
+
+After a failure, only the first is printed, taking the settings, then the index, then each recording in
+turn. Recordings are read one at a time, and only the report's text and the misses are kept. 50,000
+copies of the example take about 2 s and 110 MB, for a report of 84 MB.
+
 ## What's proved
 
 These hold for any settings and any recording, from the decoded samples to the events and totals that
@@ -91,7 +125,7 @@ are handed to the report. They're claimed of the code that the command runs (src
 terms of src/rules.stet, src/replay.stet and src/outcome_rules.stet.
 
 - Every candidate is replayed through each accepted sample once and in time order, with its own stages
-  and the `--interval` that was given.
+  and the `--interval` or `interval_s` that was given.
 - A stage trips only after the frequency has stayed below its threshold for its delay, and restores
   only after it has stayed above its band for its delay, with no dip, NaN or gap in between.
 - A stage whose turn it is switches as soon as that's so.
@@ -115,15 +149,30 @@ terms of src/rules.stet, src/replay.stet and src/outcome_rules.stet.
 - Skipping steady stretches gives the same state and the same switches as stepping through every
   sample (src/replay.stet).
 
-Apart from that step, the proofs are about runs that finish, and don't rule out a panic.
+For a library (src/main.stet, src/scorecard.stet, src/totals.stet):
+
+- Each recording is replayed afresh through the same candidates, in the format and at the interval of
+  its entry in the index. Its part is written from those findings alone, and they're what is totaled.
+- Each candidate's totals cover every recording in the index once. The sheds and the energy are the exact
+  sums, the peak and the outage are the largest, and the stages held back are those of any recording.
+  Energy is rounded to the nearest watt-hour.
+- A candidate has one miss for each recording where its peak is outside the bounds, in the index's order,
+  and no other. Each has that recording's name, the peak and the bound that it broke.
+- No report is written once the index or a recording has been refused, or couldn't be opened or read.
+
+Apart from the relay's step, the proofs are about runs that finish, and don't rule out a panic.
 
 ## What's only tested
 
-- The report's text, and its rounding of energy. All that the command prints is compared with an
+- The report's text, and the energy that it prints. All that the command prints is compared with an
   independent model's report, for text and binary recordings with intervals from 1 µs to 4 s, with
   jitter, and with thresholds and delays that are just on or off a sample's.
+- A library's text: that it has each part in order, as a run on that recording alone prints it, and then
+  the totals and misses. That's compared with the model's report too.
+- What an index means, which ones are refused, that each entry opens its own file, and the order of
+  failures.
 - That the report first mentions each stage, as shed or held back, just when it would trip alone.
-- That the report says so when load is still shed at the end, and only then.
+- That the report says so when load is still shed at the end, and only then, in a library's totals too.
 - Reading the files: that each line and record reaches the decoder, that each candidate has its own
   file's settings, and that a binary recording which stops partway through a record is refused.
 - What the text of a setting or a sample means, which texts are malformed, and that good binary records
@@ -135,4 +184,4 @@ Apart from that step, the proofs are about runs that finish, and don't rule out 
 
 That the stages go from mild to severe, have bands the right way up and drop no more than the system's
 load is checked at run time, and the proofs rely on that check. They also rely on a check that each
-sample is a NaN or a finite frequency above zero.
+sample is a NaN or a finite frequency above zero, and one that `min_kw` isn't above `max_kw`.
