@@ -1,16 +1,22 @@
 # Notes
 
 ## Open questions
-None.
+- May a stage's `restore_after_s` be shorter than its `delay_s`? Taken at its word, the ticket that
+  added the field would let such a stage restore before its full delay, which SPEC.md and rule 2 forbid.
+  The ticket asks for longer waits, has no case with a shorter one, and doesn't lift that rule. So for
+  now the settings are accepted, and that stage waits for `delay_s`.
 
 ## Rules that must always hold
-1. A stage trips only after the frequency has stayed below its threshold for its own delay.
+1. A stage trips only after the frequency has stayed below its threshold for its own delay,
+   `delay_s`. It needs the same time with or without `restore_after_s`.
 2. A stage restores only after the frequency has stayed above its restore band for its full delay,
-   with no dip in between.
+   with no dip in between. If it has a `restore_after_s`, it never restores before the frequency has
+   stayed there for that long either.
 3. Stages shed in order and restore in reverse, so a later stage is never shed while an earlier one
    is connected. That's the owner's reading of SPEC.md's sentence on the order.
 4. A NaN or missing sample resets every pending timer, and never causes a trip or a restore.
-5. A stage that has waited out its delay, and whose turn it is, switches at that very sample.
+5. A stage that has waited as long as rule 1 or 2 asks, and whose turn it is, switches at that very
+   sample.
 6. The report lists every shed and restore, and its totals are those of the events that it lists.
 7. A malformed recording or settings file is refused, and never gives a report that looks complete.
 8. The report names every stage that was held back, at the first sample where it was, and no other
@@ -26,8 +32,8 @@ None.
 
 ## Other rules
 - A sample that's exactly on `trip_hz` or `restore_hz` is inside the band.
-- A delay runs from the first sample that's past the threshold, and the stage switches at the first
-  sample that's at least that much later. With a delay of 0, that's the same sample.
+- A delay or a `restore_after_s` runs from the first sample that's past the threshold, and ends at the
+  first sample that's at least that much later. If it's 0, that's the same sample.
 - A stage's timer runs while it waits for its turn, so several stages can switch at one sample.
 - Being held back is judged after a sample's sheds, so a stage that sheds at the very sample where
   its delay passes isn't held back. Nor is one that waits to restore. The lines go in stage order.
