@@ -4,7 +4,7 @@ part proofs/relay_rules
 import ./rules { is_in_time_order, is_right_move, stayed_above, stayed_below }
 import ./sample { Sample, is_gap }
 import ./settings { Stage }
-import ./units { Interval, Time }
+import ./units { Delay, Interval, Time }
 
 // The first `shed_count` stages are shed and the rest are connected, so no other order can even be
 // stored. Each stage has one timer, which runs toward a trip while the stage is connected and
@@ -53,6 +53,11 @@ fn calls_for_switch(stage: Stage, is_shed: Bool, hertz: F64) -> Bool {
   if is_shed { hertz > stage.restore_hz } else { hertz < stage.trip_hz }
 }
 
+// A stage's own wait can put off its restore, but never cuts its delay short (NOTES.md, rule 2).
+fn time_to_switch(stage: Stage, is_shed: Bool) -> Delay {
+  if is_shed and stage.restore_after is some(wait) { max(wait, stage.delay) } else { stage.delay }
+}
+
 // A timer runs whether or not it's that stage's turn.
 fn Relay.run_timers(edit self, sample: Sample) {
   follows_gap = @last_time is some(last) and is_gap(last, sample.time, @interval)
@@ -69,7 +74,8 @@ fn Relay.run_timers(edit self, sample: Sample) {
 fn Relay.is_due(self, index: Size, now: Time) -> Bool {
   require index < @stages.size
 
-  @timers[index] is some(start) and now - start >= @stages[index].delay
+  @timers[index] is some(start)
+    and now - start >= time_to_switch(@stages[index], index < @shed_count)
 }
 
 fn Relay.shed_due_stages(edit self, now: Time) {

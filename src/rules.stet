@@ -31,10 +31,12 @@ pub spec fn stayed_below(history: [Sample], stage: Stage, interval: Interval) ->
   }
 }
 
-// The same, for being above the stage's restore band.
+// The same, for being above the stage's restore band, and for `restore_after` too if it has one.
 pub spec fn stayed_above(history: [Sample], stage: Stage, interval: Interval) -> Bool {
   any first in 0..history.size {
-    history[history.size - 1].time - history[first].time >= stage.delay
+    held = history[history.size - 1].time - history[first].time
+    held >= stage.delay
+      and (if stage.restore_after is some(wait) { held >= wait })
       and is_unbroken(history, first, interval)
       and every i in first..history.size { history[i].hertz > stage.restore_hz }
   }
@@ -55,11 +57,12 @@ pub spec fn is_right_move(
     and 0 <= now <= stages.size
     // A stage trips only after the frequency has stayed below its threshold for its own delay.
     and (every i in was..now { stayed_below(history, stages[i], interval) })
-    // A stage restores only after the frequency has stayed above its band for its full delay.
+    // A stage restores only after the frequency has stayed above its band for its full delay,
+    // and for any wait of its own.
     and (every i in now..was { stayed_above(history, stages[i], interval) })
     // A NaN never causes a trip or a restore.
     and (if history[history.size - 1].hertz.is_nan() { now == was })
-    // No stage whose turn it is is left connected, or left shed, once its delay has passed.
+    // No stage whose turn it is is left connected, or left shed, once it has waited that long.
     and (if now < stages.size { not stayed_below(history, stages[now], interval) })
     and (if now > 0 { not stayed_above(history, stages[now - 1], interval) })
 }

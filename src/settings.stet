@@ -3,8 +3,13 @@ import ./fields { LineError, each_line, in_whole_file, refuse_unknown, value_of 
 import ./units { Delay, Kilowatts, Load, Seconds }
 
 // The restore band runs from `trip_hz` up to `restore_hz`, and includes both.
-pub data Stage { trip_hz: F64, restore_hz: F64, delay: Delay, load: Load }
-  where trip_hz <= restore_hz
+pub data Stage {
+  trip_hz: F64,
+  restore_hz: F64,
+  delay: Delay,
+  load: Load,
+  restore_after: Delay? = none,
+} where trip_hz <= restore_hz
 
 // The stages are in the order that they shed.
 pub data Settings { system_load: Load, stages: List<Stage> }

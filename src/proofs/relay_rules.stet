@@ -113,7 +113,7 @@ spec fn is_due_after(relay: Relay, index: Int, sample: Sample) -> Bool {
   require 0 <= index < relay.stages.size
 
   timer_after(relay, index, sample) is some(start)
-    and sample.time - start >= relay.stages[index].delay
+    and sample.time - start >= time_to_switch(relay.stages[index], index < relay.shed_count)
 }
 
 // All that one step does.
