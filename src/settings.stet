@@ -1,5 +1,5 @@
 // The settings file: the system's load, and the stages that shed it.
-import ./fields { LineError, each_line, in_whole_file, refuse_unknown, value_of }
+import ./fields { LineError, each_line, in_whole_file, optional_value_of, refuse_unknown, value_of }
 import ./units { Delay, Kilowatts, Load, Seconds }
 
 // The restore band runs from `trip_hz` up to `restore_hz`, and includes both.
@@ -44,7 +44,7 @@ fn parse_system(fields: [Str]) -> Load {
 }
 
 fn parse_stage(fields: [Str], previous: Stage?) -> Stage {
-  refuse_unknown(fields, ["trip_hz", "restore_hz", "delay_s", "load_kw"])
+  refuse_unknown(fields, ["trip_hz", "restore_hz", "delay_s", "load_kw", "restore_after_s"])
   trip_hz = frequency_field(fields, "trip_hz")
   restore_hz = frequency_field(fields, "restore_hz")
   if not (trip_hz <= restore_hz) { fail LineError { message: "restore_hz is below trip_hz" } }
@@ -52,7 +52,9 @@ fn parse_stage(fields: [Str], previous: Stage?) -> Stage {
     fail LineError { message: "trip_hz is above that of the stage before, which sheds first" }
   }
 
-  Stage { trip_hz, restore_hz, delay: delay_field(fields), load: load_field(fields) }
+  delay = delay_field(fields, "delay_s") else fail LineError { message: "delay_s is missing" }
+  load = load_field(fields)
+  Stage { trip_hz, restore_hz, delay, load, restore_after: delay_field(fields, "restore_after_s") }
 }
 
 fn frequency_field(fields: [Str], name: Str) -> F64 {
@@ -60,13 +62,11 @@ fn frequency_field(fields: [Str], name: Str) -> F64 {
   fail LineError { message: "{name} must be a number above 0, with at most 6 decimals" }
 }
 
-fn delay_field(fields: [Str]) -> Delay {
-  if Seconds.read(value_of(fields, "delay_s")) is some(seconds)
-      and Delay.of(seconds) is some(delay) {
-    return delay
-  }
-
-  fail LineError { message: "delay_s must be a number from 0 to 1e12, with at most 6 decimals" }
+// Returns none if the field isn't there.
+fn delay_field(fields: [Str], name: Str) -> Delay? {
+  value = try optional_value_of(fields, name)
+  if Seconds.read(value) is some(seconds) and Delay.of(seconds) is some(delay) { return delay }
+  fail LineError { message: "{name} must be a number from 0 to 1e12, with at most 6 decimals" }
 }
 
 fn load_field(fields: [Str]) -> Load {

@@ -55,7 +55,25 @@ test "a stage has each field exactly once" {
   expect stage_refusal("=0.3", "=0.3 delay_s=1") == "2: delay_s is given more than once"
   expect stage_refusal("delay_s=", "delay_s ") == "2: expected name=value, but found delay_s"
   expect stage_refusal("delay_s", "delay")
-    == "2: delay isn't one of trip_hz, restore_hz, delay_s, load_kw"
+    == "2: delay isn't one of trip_hz, restore_hz, delay_s, load_kw, restore_after_s"
+}
+
+test "restore_after_s is optional for each stage, and may come anywhere among its fields" {
+  next = each("trip_hz", "restore_hz", "delay_s", "load_kw", "\n")
+  waiting = stage_line.replace(next, " restore_after_s=300.000001 {next}")
+  plain = Stage { trip_hz: 59.3, restore_hz: 59.8, delay: 0.3, load: 100, restore_after: none }
+  expect parse(system_line + waiting + stage_line).stages
+    == [Stage { ..plain, restore_after: 300.000001 }, plain]
+}
+
+test "restore_after_s has the range of delay_s, comes once, and doesn't stand in for it" {
+  expect stage_refusal("\n", " restore_after_s={each("0", "1e12")}") == "accepted"
+  expect stage_refusal("\n", " restore_after_s=1000000000000.000001")
+    .starts_with("2: restore_after_s must be")
+  expect stage_refusal("\n", " restore_after_s=1 restore_after_s=1")
+    == "2: restore_after_s is given more than once"
+  expect stage_refusal("delay_s", "restore_after_s") == "2: delay_s is missing"
+  expect refusal("system load_kw=1 restore_after_s=1") == "1: restore_after_s isn't one of load_kw"
 }
 
 test "a number that's malformed, out of range or would need rounding is refused" {
@@ -64,6 +82,8 @@ test "a number that's malformed, out of range or would need rounding is refused"
     == "2: trip_hz must be a number above 0, with at most 6 decimals"
   expect stage_refusal("0.3", bad)
     == "2: delay_s must be a number from 0 to 1e12, with at most 6 decimals"
+  expect stage_refusal("\n", " restore_after_s={bad}")
+    == "2: restore_after_s must be a number from 0 to 1e12, with at most 6 decimals"
   expect stage_refusal("100", bad) == "2: load_kw must be a number above 0, with at most 3 decimals"
 }
 
