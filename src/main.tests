@@ -1,7 +1,7 @@
 // These tests run the real main on a simulated machine.
 import random
 import server/scenarios { CommandResult, run_command, start_command, write_file }
-import ./model { BoundPlan, ListingPlan, Recorder, SettingsPlan, StagePlan, Stretch }
+import ./model { BoundPlan, ListingPlan, Recorder, SettingsPlan, StagePlan, Stretch, WaitPlan }
 import ./model_text
 import ./units { Seconds }
 
@@ -667,7 +667,8 @@ fn first_mention(printed: Str, stage: Int) -> Seconds? {
     .min()
 }
 
-// This doesn't use the model's answers either. A stage that's replayed alone waits for no other.
+// This doesn't use the model's answers either. A stage that's replayed alone waits for no other,
+// and trips at the same time with or without its `restore_after_s`.
 test "each stage is first shed or held back just when an independent relay would trip" (
   recorder: Recorder,
   plan: SettingsPlan,
@@ -682,9 +683,11 @@ test "each stage is first shed or held back just when an independent relay would
     together = run_command(arguments)
     expect together.exit_code == 0
     for index, stage in chosen.stages {
-      write_file("plan", model_text.settings_file(model.Settings { ..chosen, stages: [stage] }))
-      alone = run_command(arguments)
-      expect first_mention(together.stdout, index + 1) == first_mention(alone.stdout, 1)
+      for single in [stage, model.Stage { ..stage, wait: none }] {
+        write_file("plan", model_text.settings_file(model.Settings { ..chosen, stages: [single] }))
+        alone = run_command(arguments)
+        expect first_mention(together.stdout, index + 1) == first_mention(alone.stdout, 1)
+      }
     }
   })
 }
@@ -708,12 +711,18 @@ test "the command prints the model's report for a recording of several blocks" w
     delay: 3,
     delay_nudge: 0,
     feeder: :city,
+    wait: none,
   }
 
   severe = StagePlan { ..mild, trip: 1, delay: 2, delay_nudge: 1, feeder: :street }
   plans = [
     SettingsPlan { first: mild, others: [severe], spare: 0 },
     SettingsPlan { first: StagePlan { ..mild, delay: 1 }, others: [severe, mild], spare: 1 },
+    SettingsPlan {
+      first: StagePlan { ..mild, delay: 1, wait: WaitPlan { intervals: 4, nudge: 1 } },
+      others: [StagePlan { ..severe, wait: WaitPlan { intervals: 1, nudge: 0 } }],
+      spare: 0,
+    },
   ]
   expected = expect_model_report(each(Recorder.all), plans, stretches)
   expect expected.starts_with("4,") and expected.contains("restore 3")
@@ -1453,5 +1462,6 @@ fn random_stage(edit rng: random.Rng) -> StagePlan {
     delay: rng.below(4),
     delay_nudge: 0,
     feeder: model.Feeder.all[rng.below(model.Feeder.all.size)],
+    wait: if rng.below(2) == 0 { none } else { WaitPlan { intervals: rng.below(5), nudge: 0 } },
   }
 }

@@ -24,6 +24,9 @@ pub table Feeder | watts: Int {
   lamp           | 1
 }
 
+// A stage's `restore_after_s`, which may be shorter than its delay, as long, or longer.
+pub data WaitPlan { intervals: Level, nudge: Nudge }
+
 pub data StagePlan {
   trip: Level,
   trip_nudge: Nudge,
@@ -32,6 +35,7 @@ pub data StagePlan {
   delay: Small,
   delay_nudge: Nudge,
   feeder: Feeder,
+  wait: WaitPlan?,
 }
 
 pub data SettingsPlan { first: StagePlan, others: List<StagePlan>, spare: Small }
@@ -59,7 +63,7 @@ pub data Listing {
   most: Int?,
 }
 
-pub data Stage { trip: Int, restore: Int, delay: Int, load: Int }
+pub data Stage { trip: Int, restore: Int, delay: Int, load: Int, wait: Int? }
 pub data Settings { system_load: Int, stages: List<Stage> }
 pub data Reading { time: Int, microhertz: Int? }
 pub data Event { time: Int, microhertz: Int, is_shed: Bool, stage: Int, connected: Int }
@@ -93,6 +97,7 @@ pub fn settings_of(plan: SettingsPlan, recorder: Recorder) -> Settings {
       restore: max(trip, microhertz_of(stage.trip + stage.band) + stage.restore_nudge),
       delay: max(0, stage.delay * recorder.interval + stage.delay_nudge),
       load: stage.feeder.watts,
+      wait: stage.wait.map(wait => max(0, wait.intervals * recorder.interval + wait.nudge)),
     }
   })
 
@@ -191,6 +196,11 @@ pub fn replay(settings: Settings, readings: [Reading], interval: Int) -> Result 
 
     for i, stage in reverse stages {
       if not is_shed[i] or is_shed[i + 1..].has(true) { continue }
+      if stage.wait is some(wait)
+          and not has_stayed(readings[..at + 1], interval, wait, seen => seen > stage.restore) {
+        continue
+      }
+
       if has_stayed(readings[..at + 1], interval, stage.delay, seen => seen > stage.restore) {
         is_shed[i] = false
         connected += stage.load

@@ -18,7 +18,9 @@ pub fn settings_file(settings: Settings) -> Text {
   var text = "system load_kw={short(settings.system_load, 3)}\n"
   for stage in settings.stages {
     text.add("stage trip_hz={short(stage.trip)} restore_hz={short(stage.restore)} ")
-    text.add("delay_s={short(stage.delay)} load_kw={short(stage.load, 3)}\n")
+    text.add("delay_s={short(stage.delay)} load_kw={short(stage.load, 3)}")
+    if stage.wait is some(wait) { text.add(" restore_after_s={short(wait)}") }
+    text.add("\n")
   }
 
   text

@@ -34,6 +34,7 @@ test "the events and totals match the model, wherever the recording is cut in tw
       restore_hz: hertz_of(stage.restore),
       delay: Seconds.units(stage.delay),
       load: Kilowatts.units(stage.load),
+      restore_after: stage.wait.map(wait => Seconds.units(wait)),
     }),
   }
 

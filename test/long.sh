@@ -33,3 +33,10 @@ test "$(grep -c ' shed ' from_text)" = 48
 test "$(grep -c ' restore ' from_text)" = 48
 grep -qx 'Load lost: 540 kW at the peak, 40.080 kWh in all' from_text
 grep -qx 'Longest outage: 11.7 s, from 0.3 s to 12 s' from_text
+
+# With waits of 300 s and 240 s, stage 1 is off until 310 s and stage 2 until 250 s, for 43.37 kWh.
+sed -e '2s/$/ restore_after_s=300/' -e '3s/$/ restore_after_s=240/' settings > staggered
+day binary | "$PROGRAM" --binary --interval 0.02 - staggered > waited
+test "$(grep -c ' restore ' waited)" = 48
+grep -qx 'Load lost: 540 kW at the peak, 1040.880 kWh in all' waited
+grep -qx 'Longest outage: 309.7 s, from 0.3 s to 310 s' waited
