@@ -71,15 +71,14 @@ fn Relay.run_timers(edit self, sample: Sample) {
   }
 }
 
-fn Relay.is_due(self, index: Size, now: Time) -> Bool {
+fn Relay.is_due(self, index: Size, is_shed: Bool, now: Time) -> Bool {
   require index < @stages.size
 
-  @timers[index] is some(start)
-    and now - start >= time_to_switch(@stages[index], index < @shed_count)
+  @timers[index] is some(start) and now - start >= time_to_switch(@stages[index], is_shed)
 }
 
 fn Relay.shed_due_stages(edit self, now: Time) {
-  while @shed_count < @stages.size and @is_due(@shed_count, now) {
+  while @shed_count < @stages.size and @is_due(@shed_count, is_shed: false, now) {
     @timers[@shed_count] = none
     @shed_count += 1
   }
@@ -88,12 +87,14 @@ fn Relay.shed_due_stages(edit self, now: Time) {
 // After the sheds, a connected stage that's still due is waiting for a milder one.
 fn Relay.note_held_back_stages(edit self, now: Time) {
   for index in @shed_count..@stages.size {
-    if @is_due(index, now) and @first_held_back[index] is none { @first_held_back[index] = now }
+    if @is_due(index, is_shed: false, now) and @first_held_back[index] is none {
+      @first_held_back[index] = now
+    }
   }
 }
 
 fn Relay.restore_due_stages(edit self, now: Time) {
-  while @shed_count > 0 and @is_due(@shed_count - 1, now) {
+  while @shed_count > 0 and @is_due(@shed_count - 1, is_shed: true, now) {
     @shed_count -= 1
     @timers[@shed_count] = none
   }
