@@ -115,6 +115,7 @@ spec fn is_right_outcome(
       and are_first_holds(outcome.first_held_back, switches, samples, settings.stages, interval)
   })
     and (every event in events { has_cause(event, samples, settings.stages, interval) })
+    and (every event in events { not is_hasty_restore(event, samples, settings.stages) })
     and never_goes_back(events)
     and is_in_stage_order(events)
     and has_right_loads(events, settings)
@@ -157,6 +158,21 @@ spec fn is_caused_at(
     }
 }
 
+// Load comes back within its stage's `restore_after` of a weak or unknown frequency, or of the
+// start of the recording. This goes by the clock alone, and not by rules.stet.
+spec fn is_hasty_restore(event: Event, samples: [Sample], stages: [Stage]) -> Bool {
+  opaque
+
+  now = event.sample.time
+  event.action is :restore
+    and stages.get(event.stage - 1) is some(stage)
+    and stage.restore_after is some(wait)
+    and any i, sample in samples {
+      (i == 0 and now - sample.time < wait)
+        or (0 <= now - sample.time <= wait and not (sample.hertz > stage.restore_hz))
+    }
+}
+
 fn outcome_of(settings: Settings, replay: Replay, end: Time) -> Outcome {
   proved require is_in_time_order(replay.history), identical(replay.relay.stages, settings.stages)
   proved require replay.history.last()?.time == end
@@ -165,6 +181,9 @@ fn outcome_of(settings: Settings, replay: Replay, end: Time) -> Outcome {
   outcome = Outcome.of(settings, replay.switches, replay.relay.first_held_back, end)
   proof events_have_causes(
     outcome.events, replay.switches, replay.history, settings.stages, replay.relay.interval,
+  )
+  proof restores_are_not_hasty(
+    outcome.events, replay.history, settings.stages, replay.relay.interval,
   )
   proof totals_are_bounded(outcome, settings, replay.history[0].time, end)
   outcome

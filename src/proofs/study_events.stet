@@ -27,3 +27,14 @@ proof fn events_have_causes(
     events_have_causes(events, switches, earlier, stages, interval)
   }
 }
+
+proof fn restores_are_not_hasty(
+  events: [Event],
+  history: [Sample],
+  stages: [Stage],
+  interval: Interval,
+) {
+  require is_in_time_order(history)
+  require every event in events { has_cause(event, history, stages, interval) }
+  claim every event in events { not is_hasty_restore(event, history, stages) }
+}
