@@ -56,7 +56,19 @@ A stage sheds once the frequency has been below `trip_hz` for `delay_s`, and res
 above `restore_hz` for `delay_s`. Between the two is its restore band, where nothing changes. Stages
 shed in the file's order and restore in reverse, and one whose delay has passed waits for its turn.
 
-A stage is *held back* if it has waited out its delay below `trip_hz`, but stays connected because a
+To bring a stage's load back later than that, give it the optional field `restore_after_s`, which is
+written like `delay_s` and may come anywhere among its fields:
+
+    stage trip_hz=59.3 restore_hz=59.8 delay_s=0.1 load_kw=1200 restore_after_s=300
+
+That stage still trips after 0.1 s, but restores once the frequency has been above `restore_hz` for
+300 s. The wait isn't added to `delay_s`, and **never cuts it short**: a stage whose `restore_after_s` is
+less than its `delay_s` waits for `delay_s`. A sample that isn't above `restore_hz`, a sample without a
+reading or a gap starts the wait over. It runs while the stage waits for its turn, so waits of 300, 240
+and 180 s on stages 1, 2 and 3 bring them back a minute apart. A stage that's still waiting when the
+recording ends counts as still shed.
+
+A stage is *held back* if it has waited out its `delay_s` below `trip_hz`, but stays connected because a
 milder one hasn't shed. An independent relay would have tripped then. After a candidate's totals, the
 report has a line for each such stage, even if it shed later, and the comparison counts them:
 
@@ -127,8 +139,11 @@ terms of src/rules.stet, src/replay.stet and src/outcome_rules.stet.
 - Every candidate is replayed through each accepted sample once and in time order, with its own stages
   and the `--interval` or `interval_s` that was given.
 - A stage trips only after the frequency has stayed below its threshold for its delay, and restores
-  only after it has stayed above its band for its delay, with no dip, NaN or gap in between.
-- A stage whose turn it is switches as soon as that's so.
+  only after it has stayed above its band for its delay and for any `restore_after_s`, with no dip, NaN
+  or gap in between.
+- A stage whose turn it is switches as soon as that's so. So `restore_after_s` isn't added to the delay,
+  and doesn't change the time that a connected stage needs to trip.
+- No stage comes back within its `restore_after_s` of a NaN or of a sample that isn't above its band.
 - A NaN or a gap resets every timer, and nothing switches at a NaN. Every shed and restore is at a
   frequency above zero.
 - The events are all of those sheds and restores and no others, in time order. Each sheds the mildest
@@ -166,7 +181,7 @@ Apart from the relay's step, the proofs are about runs that finish, and don't ru
 
 - The report's text, and the energy that it prints. All that the command prints is compared with an
   independent model's report, for text and binary recordings with intervals from 1 µs to 4 s, with
-  jitter, and with thresholds and delays that are just on or off a sample's.
+  jitter, and with thresholds, delays and waits that are just on or off a sample's.
 - A library's text: that it has each part in order, as a run on that recording alone prints it, and then
   the totals and misses. That's compared with the model's report too.
 - What an index means, which ones are refused, that each entry opens its own file, and the order of
