@@ -132,17 +132,18 @@ copies of the example take about 2 s and 110 MB, for a report of 84 MB.
 
 ## What's proved
 
-These hold for any settings and any recording, from the decoded samples to the events and totals that
-are handed to the report. They're claimed of the code that the command runs (src/study.stet), in the
-terms of src/rules.stet, src/replay.stet and src/outcome_rules.stet.
+These hold for any settings and any recording. They start from the decoded samples and settings, and end
+at the events and totals that are handed to the report. Parsing the files and writing the report's text
+are only tested. Most of the claims are in src/study.stet, and the rules that they use are in
+src/rules.stet, src/replay.stet and src/outcome_rules.stet.
 
 - Every candidate is replayed through each accepted sample once and in time order, with its own stages
   and the `--interval` or `interval_s` that was given.
 - A stage trips only after the frequency has stayed below its threshold for its delay, and restores
   only after it has stayed above its band for its delay and for any `restore_after_s`, with no dip, NaN
   or gap in between.
-- A stage whose turn it is switches as soon as that's so. So `restore_after_s` isn't added to the delay,
-  and doesn't change the time that a connected stage needs to trip.
+- A stage switches as soon as it has waited that long and it's its turn. So `restore_after_s` isn't added
+  to the delay, and doesn't change the time that a connected stage needs to trip.
 - No stage comes back within its `restore_after_s` of a NaN or of a sample that isn't above its band.
 - A NaN or a gap resets every timer, and nothing switches at a NaN. Every shed and restore is at a
   frequency above zero.
@@ -153,12 +154,12 @@ terms of src/rules.stet, src/replay.stet and src/outcome_rules.stet.
 - The peak, the energy before it's rounded and the longest outage are exactly those of the events. No
   load or energy is negative, or more than the whole system has over the whole recording.
 - The first and last times, and the counts of samples, gaps and samples without a reading, are right.
-- A line that parses adds its sample, unless it's out of order. That, or any other line but a blank
-  one, a comment or a header, is refused. Binary records that are accepted add a sample each.
-- No report is written if more than half of the steps are gaps. The check of the recording as a whole
-  refuses only that, or a recording with no samples.
-- No report is written once a settings file, a line or a record has been refused, or a read of the
-  recording has failed, and the exit code isn't 0 (src/main.stet).
+- Only blank lines, comments and headers are skipped. Any other line of a recording adds its sample, or
+  is refused if it's malformed or out of order. Each binary record that's accepted adds one sample.
+- No report is written if a recording has no samples, or more than half of its steps are gaps. The check
+  that's made once it has been read refuses nothing else.
+- If a settings file, a line or a record is refused, or a read of the recording fails, no report is
+  written and the exit code isn't 0 (src/main.stet).
 - The relay's step for a sample never allocates, frees or panics (src/relay.stet). Adding a shed or a
   restore to the list afterward may allocate.
 - Skipping steady stretches gives the same state and the same switches as stepping through every
@@ -166,30 +167,31 @@ terms of src/rules.stet, src/replay.stet and src/outcome_rules.stet.
 
 For a library (src/main.stet, src/scorecard.stet, src/totals.stet):
 
-- Each recording is replayed afresh through the same candidates, in the format and at the interval of
-  its entry in the index. Its part is written from those findings alone, and they're what is totaled.
+- Each recording is replayed afresh through the same candidates, at its own `interval_s`. Its part of
+  the report is written from that replay alone, and the same results go into the totals.
 - Each candidate's totals cover every recording in the index once. The sheds and the energy are the exact
   sums, the peak and the outage are the largest, and the stages held back are those of any recording.
-  Energy is rounded to the nearest watt-hour.
 - A candidate has one miss for each recording where its peak is outside the bounds, in the index's order,
   and no other. Each has that recording's name, the peak and the bound that it broke.
 - No report is written once the index or a recording has been refused, or couldn't be opened or read.
 
-Apart from the relay's step, the proofs are about runs that finish, and don't rule out a panic.
+Apart from the relay's step, the proofs are about runs that finish, and don't rule out a panic. They say
+when there must be no report. That good input does get one is only tested.
 
 ## What's only tested
 
-- The report's text, and the energy that it prints. All that the command prints is compared with an
-  independent model's report, for text and binary recordings with intervals from 1 µs to 4 s, with
-  jitter, and with thresholds, delays and waits that are just on or off a sample's.
+- The report's text, and that the energy in it is rounded to the nearest watt-hour. All that the command
+  prints is compared with an independent model's report, for text and binary recordings with intervals
+  from 1 µs to 4 s, with jitter, and with thresholds, delays and waits that are just on or off a sample's.
 - A library's text: that it has each part in order, as a run on that recording alone prints it, and then
   the totals and misses. That's compared with the model's report too.
 - What an index means, which ones are refused, that each entry opens its own file, and the order of
   failures.
 - That the report first mentions each stage, as shed or held back, just when it would trip alone.
 - That the report says so when load is still shed at the end, and only then, in a library's totals too.
-- Reading the files: that each line and record reaches the decoder, that each candidate has its own
-  file's settings, and that a binary recording which stops partway through a record is refused.
+- Reading the files: that a recording is read as text or binary as `--binary` or `format` says, that each
+  line and record reaches the decoder, that each candidate has its own file's settings, and that a binary
+  recording which stops partway through a record is refused.
 - What the text of a setting or a sample means, which texts are malformed, and that good binary records
   are accepted. The shortcut for the usual line is tested against the general parser.
 - The message for a recording that's mostly gaps, its exit code of 1, and that other mistakes come first.
