@@ -42,3 +42,44 @@ Settled earlier, and still so:
 ### Noticed
 A link that leads out of a library is refused with exit code 2, as it should be, and so is one that leads
 out and back in. But the runtime first prints advice on editing package.stet, which a user can't follow.
+
+## 2027-01-07, a second review, at d96f33a
+
+**No bug was found.** The code is the same as in the review above, so this one looked elsewhere.
+
+### What was tried
+All of it ran on the built program.
+- 60,000 libraries with a damaged recording, index or settings file, against a parser written for this
+  review. The same 52,237 were refused, and each of the others gave the report of its tidied, binary form.
+- Every positive finite half float against thresholds on it or a microhertz to either side, and 20,000
+  spellings of a time (exponents, padding, values that would wrap) against exact arithmetic.
+- Some 430 names in an index, many spellings of the folder and of the options, and files joined to
+  themselves.
+- Streams: `<(...)`, sockets, terminals that hang up, pipes that are closed or don't block, a stall of
+  65 s, stopping and continuing, and a signal or a size limit while the report is written.
+- A recording that's replaced or deleted during the run (the old one's report), or emptied (exit code 2).
+- Sizes together: 1,000 recordings by 1,000 candidates (7 s, 851 MB for a report of 791 MB), 200 days
+  in a library (37 s, 18 MB), a day with timers running through 100 candidates of 15 stages (11 to 27 s),
+  and a mistake at line 2,200,000,001.
+
+### For the owner to decide
+The six above still stand. These also follow README.md and NOTES.md and exit with 0, but could mislead.
+
+7. **A recording that ends during a dip passes as ridden through.** End the example at 2.8 s, where it's
+   at 58.4 Hz and one sample from a trip. examples/patient.settings then gives "No load was shed" and
+   meets `max_kw=0`, though it sheds 2400 kW in the whole event. The report warns of load that's still
+   shed at the end. Should it also warn of a stage that's still timing toward a trip?
+8. **A huge frequency is a reading, and restores load.** Four samples of `0x7bff` (65504 Hz, the largest
+   half float) in the middle of a 58 Hz dip bring back all 4200 kW of examples/fast.settings. README.md
+   warns only of tiny values. Should there be a plausible range?
+9. **Binary times in milliseconds hide every trip.** The example, written that way, gives "No load was
+   shed" and no gaps at `--interval 0.1`. Only "from 0 s to 0.02 s" hints at it. This is gap 5 by another
+   road. Should the report speak up when no step comes near the interval?
+10. **A `#` inside a name in an index can pick another file.** With both `event` and `event#2` in the
+    folder, `recording interval_s=0.1 file=event#2 max_kw=0` replays `event`, and drops the bound as part
+    of a comment. So 4200 kW is shed with no miss. Should a `#` in the middle of a word be refused?
+
+### Noticed
+- README.md says that memory doesn't grow with the recording, but a line is held whole. A week whose
+  lines end in CR alone is rightly refused, but only after it has taken 458 MB.
+- A recording that's overwritten in place during the run gives a report, and no warning that it changed.
