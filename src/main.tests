@@ -750,6 +750,44 @@ test "each stage is first shed or held back just when an independent relay would
   })
 }
 
+// Returns the numbers of the stages that a report says are still waiting to trip.
+fn waiting_stages(printed: Str) -> List<Int> {
+  printed.lines().filter_map(line => match line.words().list() {
+    ["Stage", number, "was", "still", ..] => number.to_int()
+    else => none
+  })
+}
+
+fn stages_shed(printed: Str) -> List<Int> {
+  printed.lines().filter_map(line => match line.words().list() {
+    [_, "shed", number, ..] => number.to_int()
+    else => none
+  })
+}
+
+// Nor does this. It asks the command what happens if the last sample goes on past every delay.
+test "the report names just the stages that would shed if the frequency stayed where it ends" (
+  recorder: Recorder,
+  plan: SettingsPlan,
+  stretches: List<Stretch>,
+) with scenarios {
+  readings = model.readings_of(after_calm(stretches), recorder)
+  last = readings[readings.size - 1]
+  stay = List.filled_by(4, at => model.Reading {
+    ..last,
+    time: last.time + (at + 1) * recorder.interval,
+  })
+
+  arguments = "-i {model_text.short(recorder.interval)} - plan"
+  with_tool(() => {
+    write_file("plan", model_text.settings_file(model.settings_of(plan, recorder)))
+    cut = run_command(arguments, input: model_text.text_recording(readings))
+    whole = run_command(arguments, input: model_text.text_recording(readings + stay))
+    expect cut.exit_code == 0 and whole.exit_code == 0
+    expect stages_shed(cut.stdout) + waiting_stages(cut.stdout) == stages_shed(whole.stdout)
+  })
+}
+
 // Generated recordings are short, and never fill a block.
 test "the command prints the model's report for a recording of several blocks" with scenarios {
   var rng = random.new(5)
@@ -1576,7 +1614,7 @@ test "the command prints the model's report for a busy library" with scenarios {
 
   expected = expect_model_library(plans, listed)
   expect expected.contains("too little") and expected.contains("too much")
-  expect expected.contains("held back by")
+  expect expected.contains("held back by") and expected.contains("waiting to trip at the end of")
 }
 
 fn random_stage(edit rng: random.Rng) -> StagePlan {

@@ -72,6 +72,9 @@ pub data Outage { start: Int, end: Int, is_open: Bool }
 // There's one for every reading at which a stage is held back.
 pub data Hold { time: Int, stage: Int }
 
+// A stage that's still waiting to trip after the last reading.
+pub data Waiting { since: Int, stage: Int }
+
 pub data Result {
   events: List<Event>,
   peak: Int,
@@ -79,6 +82,7 @@ pub data Result {
   longest: Outage?,
   left_off: Int,
   holds: List<Hold>,
+  waiting: List<Waiting>,
 }
 
 // From 32 to 64 Hz, half floats are this far apart.
@@ -165,9 +169,30 @@ fn has_stayed(readings: [Reading], interval: Int, delay: Int, passes: fn(Int) ->
   false
 }
 
+// Looks back from the last reading, for the time of the earliest with nothing amiss since.
+fn below_since(readings: [Reading], interval: Int, trip: Int) -> Int? {
+  var since: Int? = none
+  for at in reverse 0..readings.size {
+    if (readings[at].microhertz else break) >= trip { break }
+    since = readings[at].time
+    if follows_gap(readings, at, interval) { break }
+  }
+
+  since
+}
+
 pub fn replay(settings: Settings, readings: [Reading], interval: Int) -> Result {
   stages = settings.stages
-  var result = Result { events: [], peak: 0, microjoules: 0, longest: none, left_off: 0, holds: [] }
+  var result = Result {
+    events: [],
+    peak: 0,
+    microjoules: 0,
+    longest: none,
+    left_off: 0,
+    holds: [],
+    waiting: [],
+  }
+
   var is_shed = List.filled(stages.size, false), connected = settings.system_load
   for at, Reading { time, microhertz: reading } in readings {
     // Count the time that has just passed.
@@ -206,6 +231,12 @@ pub fn replay(settings: Settings, readings: [Reading], interval: Int) -> Result 
         connected += stage.load
         result.events.push(Event { time, microhertz, is_shed: false, stage: i + 1, connected })
       }
+    }
+  }
+
+  for i, stage in stages {
+    if not is_shed[i] and below_since(readings, interval, stage.trip) is some(since) {
+      result.waiting.push(Waiting { since, stage: i + 1 })
     }
   }
 

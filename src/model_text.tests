@@ -1,6 +1,6 @@
 // Writes the model's inputs as the command's files, and its results as the command's report. It
 // calls none of the program's code either.
-import ./model { Listing, Reading, Result, Settings }
+import ./model { Listing, Reading, Result, Settings, Waiting }
 
 // Writes a count of millionths or thousandths with all of its places.
 fn fixed(units: Int, places: Int) -> Text {
@@ -97,6 +97,10 @@ pub fn report(candidates: [Settings], readings: [Reading], interval: Int) -> Tex
     result = model.replay(settings, readings, interval)
     held = held_back_lines(result, settings.stages.size)
     text.add("\n{name_of(index)}\n{section(result)}{held.join("")}")
+    for Waiting { since, stage } in result.waiting {
+      text.add("Stage {stage} was still waiting to trip at the end, since {short(since)} s.\n")
+    }
+
     comparison.add("{name_of(index)} {comparison_row(result)} {held.size}\n")
   }
 
@@ -104,7 +108,7 @@ pub fn report(candidates: [Settings], readings: [Reading], interval: Int) -> Tex
 }
 
 pub fn library_report(candidates: [Settings], listings: [Listing]) -> Text {
-  var text = "", miss_lines = ""
+  var text = "", miss_lines = "", waiting_lines = ""
   for at, listing in listings {
     text.add("Recording {file_of(at)}\n{report(candidates, listing.readings, listing.interval)}\n")
   }
@@ -118,9 +122,13 @@ pub fn library_report(candidates: [Settings], listings: [Listing]) -> Text {
     misses = misses_of(results, listings)
     text.add("{name_of(index)} {comparison_row(all)} {held.size} {misses.size}\n")
     for miss in misses { miss_lines.add("{name_of(index)} shed {miss}\n") }
+    for at, result in results {
+      if result.waiting.is_empty() { continue }
+      waiting_lines.add("{name_of(index)} was still waiting to trip at the end of {file_of(at)}.\n")
+    }
   }
 
-  text + miss_lines
+  text + miss_lines + waiting_lines
 }
 
 // As though all of it had happened in one recording.
@@ -134,6 +142,7 @@ fn combined(results: [Result]) -> Result {
       .max_by(outage => outage.end - outage.start),
     left_off: results.sum(result => result.left_off),
     holds: results.flat_map(result => result.holds),
+    waiting: results.flat_map(result => result.waiting),
   }
 }
 
