@@ -29,6 +29,7 @@
     its recording's bounds.
 13. No report is given if a library's index, or any recording that it lists, is refused or can't be
     read.
+14. The report names every stage that's still waiting to trip when a recording ends, and no other.
 
 ## Other rules
 - A sample that's exactly on `trip_hz` or `restore_hz` is inside the band.
@@ -37,6 +38,8 @@
 - A stage's timer runs while it waits for its turn, so several stages can switch at one sample.
 - Being held back is judged after a sample's sheds, so a stage that sheds at the very sample where
   its delay passes isn't held back. Nor is one that waits to restore. The lines go in stage order.
+- A stage whose delay has only just begun, at the last sample, is still waiting to trip. None is if that
+  sample has no reading, however deep the dip before it.
 - The sample after a gap counts as usual, and can start a timer.
 - Every stage is connected when a recording starts.
 - A shed stage stays shed through samples without a reading, and through a gap of any length. That

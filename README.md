@@ -41,6 +41,12 @@ That prints:
 If a stage is still shed when the recording ends, the totals count up to the last sample. The line on
 the longest outage then says so, and the comparison gives it as "at least".
 
+A stage is *still waiting to trip* if it's connected after the last sample, and that sample is a reading
+below its `trip_hz`. That includes one that's held back. After a candidate's other lines, the report has
+one for each such stage, with the time from which its delay is running:
+
+    Stage 1 was still waiting to trip at the end, since 1.4 s.
+
 It exits with 0 after a report, 1 for a mistake in a recording, a settings file or a library's index, or
 a recording that's mostly gaps, 2 for a wrong command line or a file that can't be read, and 3 if the
 report can't be written.
@@ -126,8 +132,13 @@ outage is "at least" if load is still shed at the end of any of them. A stage th
 several counts once. A *miss* is a recording where the peak is below `min_kw` or above `max_kw`, and
 doesn't change the exit code.
 
+After all of the misses comes a line for each candidate and recording that ends with a stage still waiting
+to trip, by candidate and then by recording. That's no miss, but a longer recording might have had one:
+
+    patient.settings was still waiting to trip at the end of cut.csv.
+
 After a failure, only the first is printed, taking the settings, then the index, then each recording in
-turn. Recordings are read one at a time, and only the report's text and the misses are kept. 50,000
+turn. Recordings are read one at a time, and only the report's text and the totals are kept. 50,000
 copies of the example take about 2 s and 110 MB, for a report of 84 MB.
 
 ## What's proved

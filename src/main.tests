@@ -78,6 +78,8 @@ test "a recording in which nothing trips" with scenarios {
   with_tool(() => {
     expect run_command("-i 1 - two", input: "0.5,0x5350").stdout
       == "1 sample from 0.5 s to 0.5 s, 0 without a reading, 0 gaps\n\ntwo\nNo load was shed.\n"
+        + "Stage 1 was still waiting to trip at the end, since 0.5 s.\n"
+        + "Stage 2 was still waiting to trip at the end, since 0.5 s.\n"
   })
 }
 
@@ -149,6 +151,8 @@ test "a missing sample is found by --interval, is counted, and stops a trip" wit
     write_file("quick", two_stages.replace("delay_s=1", "delay_s=0.3"))
     expect run_command("-i 0.1 - quick", input: "0,0x5340\n0.1,0x5340\n0.3,0x5340").stdout
       == "3 samples from 0 s to 0.3 s, 0 without a reading, 1 gap\n\nquick\nNo load was shed.\n"
+        + "Stage 1 was still waiting to trip at the end, since 0.3 s.\n"
+        + "Stage 2 was still waiting to trip at the end, since 0.3 s.\n"
   })
 }
 
@@ -709,8 +713,16 @@ test "the report warns just when recording for longer would have changed it" (
 
     // The first line is about the recording itself.
     changes = reports[0].cut('\n').1 != reports[1].cut('\n').1
-    expect reports[0].contains("at least") == changes
     expect reports[0].contains("the end") == changes
+
+    // A stage that's waiting to trip has no effect on the other lines, or on their warnings.
+    others = reports.map(
+      printed => printed.lines()[1..]
+        .filter(line => not line.contains("waiting to trip"))
+        .join("\n")
+    )
+    expect others[0].contains("at least") == (others[0] != others[1])
+    expect others[0].contains("the end") == (others[0] != others[1])
   })
 }
 
@@ -1238,6 +1250,7 @@ test "no timer or shed carries over, and an open outage anywhere makes the longe
       2.000000  shed       1        58.00000        9100.000
       Load lost: 900 kW at the peak, 0.000 kWh in all
       Longest outage: 0 s, from 2 s to the end of the recording
+      Stage 2 was still waiting to trip at the end, since 1 s.
 
       Recording second.csv
       6 samples from 3 s to 8 s, 0 without a reading, 0 gaps
@@ -1252,6 +1265,7 @@ test "no timer or shed carries over, and an open outage anywhere makes the longe
       Totals for 2 recordings
       settings      sheds  peak (kW)  lost (kWh)  longest outage (s)  stages held back  misses
       two.settings      2    900.000       1.000   at least 4.000000                 0       0
+      two.settings was still waiting to trip at the end of first.csv.
 
       """
     expect run_command("--library events two.settings") == CommandResult { stdout: expected }
@@ -1539,11 +1553,12 @@ test "after the misses, a library names each recording that ended before a trip"
 
 test "a name can't put control characters in the report" with scenarios {
   with_library(() => {
-    write_file("events/a\u{1b}b", "0,0x5380")
+    write_file("events/a\u{1b}b", "0,0x5360")
     write_file("events/index.txt", "recording file=a\u{1b}b interval_s=1 min_kw=1")
     printed = run_command("--library events two").stdout
     expect printed.starts_with("Recording a\u{fffd}b\n")
     expect printed.contains("two shed too little in a\u{fffd}b: 0 kW")
+    expect printed.ends_with("two was still waiting to trip at the end of a\u{fffd}b.\n")
   })
 }
 

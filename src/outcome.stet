@@ -22,6 +22,7 @@ pub data Outcome {
   lost_microjoules: i128 = 0,  // Watts times microseconds, so that the sum is exact.
   longest_outage: Outage? = none,
   first_held_back: List<Time?> = [],  // For each stage, or none if it never was.
+  waiting_since: List<Time?> = [],    // For each stage, or none if it doesn't end waiting to trip.
 }
 
 // Then the totals are only those so far. Stage 1 is the last to restore.
@@ -29,11 +30,15 @@ pub fn Outcome.ends_with_load_shed(self) -> Bool {
   @events.last() is some(event) and (event.action is :shed or event.stage > 1)
 }
 
+// Then more might have been shed, had the recording gone on.
+pub fn Outcome.ends_waiting_to_trip(self) -> Bool { @waiting_since.any(since => since is not none) }
+
 // `end` is the time of the recording's last sample.
 pub fn Outcome.of(
   settings: Settings,
   switches: [Switch],
   first_held_back: [Time?],
+  waiting_since: [Time?],
   end: Time,
 ) -> Outcome {
   proved require is_chain(switches, settings.stages.size)
@@ -41,7 +46,7 @@ pub fn Outcome.of(
   claim is_in_stage_order(result.events)
   claim has_right_loads(result.events, settings)
   claim has_right_totals(result, settings, end)
-  claim result.first_held_back == first_held_back
+  claim result.first_held_back == first_held_back and result.waiting_since == waiting_since
 
   var tally = Tally {
     settings,
@@ -57,7 +62,7 @@ pub fn Outcome.of(
     tally.add(switch)
   }
 
-  Outcome { ..tally.finish(end), first_held_back }
+  Outcome { ..tally.finish(end), first_held_back, waiting_since }
 }
 
 // The outcome so far. `shed_times` says when each of the stages that are now shed went off.

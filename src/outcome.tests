@@ -12,7 +12,8 @@ fn outcome_of(
   var run = Replay(settings.stages, interval)
   run.add(samples[..cut])
   run.add(samples[cut..])
-  Outcome.of(settings, run.switches, run.relay.first_held_back, samples[samples.size - 1].time)
+  end = samples[samples.size - 1].time
+  Outcome.of(settings, run.switches, run.relay.first_held_back, run.relay.waiting_since(), end)
 }
 
 fn hertz_of(microhertz: Int) -> F64 { F64(microhertz) / 1e6 }
@@ -56,6 +57,10 @@ test "the events and totals match the model, wherever the recording is cut in tw
   expect outcome.first_held_back.map(first => first?.units) == List.filled_by(
     chosen.stages.size,
     index => expected.holds.first_where(hold => hold.stage == index + 1)?.time,
+  )
+  expect outcome.waiting_since.map(since => since?.units) == List.filled_by(
+    chosen.stages.size,
+    index => expected.waiting.first_where(waiting => waiting.stage == index + 1)?.since,
   )
 }
 

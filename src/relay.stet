@@ -100,6 +100,15 @@ fn Relay.restore_due_stages(edit self, now: Time) {
   }
 }
 
+// For each stage, when its delay to trip began, or none if it's shed or that isn't running.
+pub fn Relay.waiting_since(self) -> List<Time?> {
+  List<Time?>.filled_by(@stages.size, index => if index < @shed_count {
+    none
+  } else {
+    @timers[index]
+  })
+}
+
 // A sample is steady if no timer is running and it starts none. Then only the clock moves.
 pub spec fn Relay.is_steady(self, sample: Sample) -> Bool {
   every i in 0..@stages.size {

@@ -21,6 +21,7 @@ pub fn text(summary: Summary, outcomes: [(Text, Outcome)]) -> Text {
   for (name, outcome) in outcomes {
     report.add("\n{printf.replace_control_chars(name)}\n{events_and_totals(outcome)}")
     report.add(held_back_lines(outcome))
+    report.add(waiting_lines(outcome))
   }
 
   if outcomes.size > 1 { report.add("\n{comparison_table(outcomes)}") }
@@ -43,6 +44,10 @@ pub fn library_totals(recordings: Int, cards: [Scorecard]) -> Text {
     for miss in card.misses { report.add(miss_line(card.name, miss)) }
   }
 
+  for card in cards {
+    for file in card.ended_waiting { report.add(ended_waiting_line(card.name, file)) }
+  }
+
   report
 }
 
@@ -54,6 +59,10 @@ fn miss_line(name: Str, miss: Miss) -> Text {
 
   printf.replace_control_chars("{name} shed {amount} in {miss.file}")
     + ": {kilowatts(miss.peak)} at the peak, against {limit} {kilowatts(miss.bound)}.\n"
+}
+
+fn ended_waiting_line(name: Str, file: Str) -> Text {
+  printf.replace_control_chars("{name} was still waiting to trip at the end of {file}") + ".\n"
 }
 
 fn recording_line(summary: Summary) -> Text {
@@ -73,6 +82,16 @@ fn held_back_lines(outcome: Outcome) -> Text {
   for index, first in outcome.first_held_back {
     time = first else continue
     lines.add("Stage {index + 1} was held back by a milder stage, first at {seconds(time)}.\n")
+  }
+
+  lines
+}
+
+fn waiting_lines(outcome: Outcome) -> Text {
+  var lines = ""
+  for index, since in outcome.waiting_since {
+    time = since else continue
+    lines.add("Stage {index + 1} was still waiting to trip at the end, since {seconds(time)}.\n")
   }
 
   lines

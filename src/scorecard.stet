@@ -15,6 +15,7 @@ pub type Scorecard {
   pub readonly name: Text,
   pub readonly totals: Totals,
   pub readonly misses: List<Miss>,
+  pub readonly ended_waiting: List<Text>,  // The recordings that end with a stage waiting to trip.
   pub readonly entries: ProofOnly<List<Entry>>,
 }
   claim lists_misses(@misses, @entries, @totals.outcomes)
@@ -52,7 +53,7 @@ spec fn is_true_of(miss: Miss, entry: Entry, peak: Kilowatts) -> Bool {
 pub fn Scorecard.new(name: Str) -> Scorecard {
   claim result.name == name and result.entries.size == 0
 
-  Scorecard { name, totals: Totals(), misses: [], entries: proof_only([]) }
+  Scorecard { name, totals: Totals(), misses: [], ended_waiting: [], entries: proof_only([]) }
 }
 
 fn Scorecard.add(edit self, entry: Entry, outcome: Outcome) {
@@ -61,6 +62,7 @@ fn Scorecard.add(edit self, entry: Entry, outcome: Outcome) {
 
   @totals.add(outcome)
   if miss_of(entry, outcome.peak_shed) is some(miss) { @misses.push(miss) }
+  if outcome.ends_waiting_to_trip() { @ended_waiting.push(entry.file) }
   @entries = proof_only(@entries + [entry])
 }
 

@@ -178,7 +178,8 @@ fn outcome_of(settings: Settings, replay: Replay, end: Time) -> Outcome {
   proved require replay.history.last()?.time == end
   claim is_right_outcome(result, settings, replay.history, replay.relay.interval)
 
-  outcome = Outcome.of(settings, replay.switches, replay.relay.first_held_back, end)
+  waiting_since = replay.relay.waiting_since()
+  outcome = Outcome.of(settings, replay.switches, replay.relay.first_held_back, waiting_since, end)
   proof events_have_causes(
     outcome.events, replay.switches, replay.history, settings.stages, replay.relay.interval,
   )
