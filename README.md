@@ -162,6 +162,9 @@ src/rules.stet, src/replay.stet and src/outcome_rules.stet.
   stage that's connected or restores the most severe one that's shed, and has the load that's left on.
 - Every stage that was held back is given with the time of the first sample at which it was, and no
   other stage is.
+- Every stage that's still waiting to trip at the end is given with the time from which its delay is
+  running, and no other stage is. A recording that ends below any `trip_hz` always has such a stage, or
+  load that's still shed.
 - The peak, the energy before it's rounded and the longest outage are exactly those of the events. No
   load or energy is negative, or more than the whole system has over the whole recording.
 - The first and last times, and the counts of samples, gaps and samples without a reading, are right.
@@ -184,6 +187,8 @@ For a library (src/main.stet, src/scorecard.stet, src/totals.stet):
   sums, the peak and the outage are the largest, and the stages held back are those of any recording.
 - A candidate has one miss for each recording where its peak is outside the bounds, in the index's order,
   and no other. Each has that recording's name, the peak and the bound that it broke.
+- Each candidate has the name of each recording that ends with one of its stages still waiting to trip, in
+  the index's order, and no other.
 - No report is written once the index or a recording has been refused, or couldn't be opened or read.
 
 Apart from the relay's step, the proofs are about runs that finish, and don't rule out a panic. They say
@@ -195,10 +200,12 @@ when there must be no report. That good input does get one is only tested.
   prints is compared with an independent model's report, for text and binary recordings with intervals
   from 1 µs to 4 s, with jitter, and with thresholds, delays and waits that are just on or off a sample's.
 - A library's text: that it has each part in order, as a run on that recording alone prints it, and then
-  the totals and misses. That's compared with the model's report too.
+  the totals, the misses and the recordings that ended before a trip. That's compared with the model's
+  report too.
 - What an index means, which ones are refused, that each entry opens its own file, and the order of
   failures.
 - That the report first mentions each stage, as shed or held back, just when it would trip alone.
+- That the report names as waiting just the stages that would shed if the last sample went on.
 - That the report says so when load is still shed at the end, and only then, in a library's totals too.
 - Reading the files: that a recording is read as text or binary as `--binary` or `format` says, that each
   line and record reaches the decoder, that each candidate has its own file's settings, and that a binary

@@ -44,6 +44,7 @@ pub fn Outcome.of(
   proved require is_chain(switches, settings.stages.size)
   claim lists_switches(result.events, switches)
   claim is_in_stage_order(result.events)
+  claim left_shed(result.events) == shed_count_after(switches)
   claim has_right_loads(result.events, settings)
   claim has_right_totals(result, settings, end)
   claim result.first_held_back == first_held_back and result.waiting_since == waiting_since

@@ -13,7 +13,7 @@ fn outcome_of(
   run.add(samples[..cut])
   run.add(samples[cut..])
   end = samples[samples.size - 1].time
-  Outcome.of(settings, run.switches, run.relay.first_held_back, run.relay.waiting_since(), end)
+  Outcome.of(settings, run.switches, run.relay.first_held_back, run.waiting_since(), end)
 }
 
 fn hertz_of(microhertz: Int) -> F64 { F64(microhertz) / 1e6 }

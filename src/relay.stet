@@ -1,7 +1,9 @@
 // The load-shedding state machine, one sample at a time.
 part proofs/relay_rules
 
-import ./rules { is_in_time_order, is_right_move, stayed_above, stayed_below }
+import ./rules {
+  are_waiting_since, is_below_since, is_in_time_order, is_right_move, stayed_above, stayed_below,
+}
 import ./sample { Sample, is_gap }
 import ./settings { Stage }
 import ./units { Delay, Interval, Time }

@@ -1,8 +1,8 @@
 // Replays samples through a relay, and lists what it switched.
 part proofs/replay_log
 
-import ./relay { Relay, has_seen, is_step, step_is_right }
-import ./rules { is_in_time_order, is_right_move, stayed_below }
+import ./relay { Relay, has_seen, is_step, step_is_right, timers_show_waiting }
+import ./rules { are_waiting_since, is_in_time_order, is_right_move, stayed_below }
 import ./sample { Sample }
 import ./settings { Stage }
 import ./units { Interval, Time }
@@ -123,6 +123,20 @@ pub fn Replay.add(edit self, samples: [Sample]) {
   skip_through(edit @relay, samples, edit @switches, @history)
   @history = proof_only(@history + samples)
   proof replayed_is_right(@relay, @switches, @history)
+}
+
+// For each stage that's still waiting to trip, the time from which its delay is running.
+pub fn Replay.waiting_since(self) -> List<Time?> {
+  claim if is_in_time_order(@history) and @history.size > 0 {
+    are_waiting_since(result, @history, @relay.stages, @relay.interval, shed_count_after(@switches))
+  }
+
+  times = @relay.waiting_since()
+  proof if is_in_time_order(@history) and @history.size > 0 {
+    timers_show_waiting(@relay, @history, times)
+  }
+
+  times
 }
 
 // `earlier` is the samples that came before these.

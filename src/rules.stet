@@ -2,7 +2,7 @@
 // mention of timers. Only claims use them, and they call none of the code that they judge.
 import ./sample { Sample }
 import ./settings { Stage }
-import ./units { Interval }
+import ./units { Interval, Time }
 
 pub spec fn is_in_time_order(history: [Sample]) -> Bool {
   every i in 0..history.size {
@@ -39,6 +39,42 @@ pub spec fn stayed_above(history: [Sample], stage: Stage, interval: Interval) ->
       and (if stage.restore_after is some(wait) { held >= wait })
       and is_unbroken(history, first, interval)
       and every i in first..history.size { history[i].hertz > stage.restore_hz }
+  }
+}
+
+// `since` is when the frequency last went below the stage's threshold, or else came back from a
+// NaN or a gap to be below it. It's none if the last sample isn't below.
+pub spec fn is_below_since(
+  since: Time?,
+  history: [Sample],
+  stage: Stage,
+  interval: Interval,
+) -> Bool {
+  opaque
+
+  last = history.last() else return false
+  time = since else return not (last.hertz < stage.trip_hz)
+  any first in 0..history.size {
+    history[first].time == time
+      and is_unbroken(history, first, interval)
+      and (every i in first..history.size { history[i].hertz < stage.trip_hz })
+      and if first > 0 and history[first - 1].hertz < stage.trip_hz {
+        are_apart(history[first - 1], history[first], interval)
+      }
+  }
+}
+
+// Each stage that's connected after the last sample has the time since which it's been below its
+// threshold, and no other has a time.
+pub spec fn are_waiting_since(
+  times: [Time?],
+  history: [Sample],
+  stages: [Stage],
+  interval: Interval,
+  shed_count: Int,
+) -> Bool {
+  times.size == stages.size and every i, since in times {
+    if i < shed_count { since is none } else { is_below_since(since, history, stages[i], interval) }
   }
 }
 

@@ -19,6 +19,7 @@ pub type Scorecard {
   pub readonly entries: ProofOnly<List<Entry>>,
 }
   claim lists_misses(@misses, @entries, @totals.outcomes)
+  claim lists_ended_waiting(@ended_waiting, @entries, @totals.outcomes)
 
 // There's one miss for each recording whose peak is outside its bounds, in order, and no other.
 spec fn lists_misses(misses: [Miss], entries: [Entry], outcomes: [Outcome]) -> Bool {
@@ -48,6 +49,22 @@ spec fn is_true_of(miss: Miss, entry: Entry, peak: Kilowatts) -> Bool {
     :too_little => entry.bounds.least == miss.bound and peak < miss.bound
     :too_much => entry.bounds.most == miss.bound and peak > miss.bound
   }
+}
+
+// The files are those of the recordings that end with a stage waiting to trip, in order.
+spec fn lists_ended_waiting(files: [Text], entries: [Entry], outcomes: [Outcome]) -> Bool {
+  decreases entries.size
+
+  entry = entries.last() else return files.size == 0
+  outcome = outcomes.last() else return false
+  (earlier_entries, earlier_outcomes) = (entries[..entries.size - 1], outcomes[..outcomes.size - 1])
+  if every since in outcome.waiting_since { since is none } {
+    return lists_ended_waiting(files, earlier_entries, earlier_outcomes)
+  }
+
+  files.last() is some(file)
+    and file == entry.file
+    and lists_ended_waiting(files[..files.size - 1], earlier_entries, earlier_outcomes)
 }
 
 pub fn Scorecard.new(name: Str) -> Scorecard {

@@ -2,7 +2,7 @@
 part proofs/study_events
 
 import ./outcome {
-  Event, Outcome, has_right_loads, has_right_totals, is_in_stage_order, lists_switches,
+  Event, Outcome, has_right_loads, has_right_totals, is_in_stage_order, left_shed, lists_switches,
   never_goes_back, totals_are_bounded,
 }
 import ./recording {
@@ -10,7 +10,7 @@ import ./recording {
   parse_sample, record_size,
 }
 import ./replay { Replay, Switch, are_first_holds, is_right_log }
-import ./rules { is_in_time_order, stayed_above, stayed_below }
+import ./rules { are_waiting_since, is_in_time_order, stayed_above, stayed_below }
 import ./sample { Sample }
 import ./settings { Settings, Stage }
 import ./units { Interval, Time }
@@ -114,6 +114,14 @@ spec fn is_right_outcome(
       and lists_switches(events, switches)
       and are_first_holds(outcome.first_held_back, switches, samples, settings.stages, interval)
   })
+    and are_waiting_since(
+      outcome.waiting_since,
+      samples,
+      settings.stages,
+      interval,
+      left_shed(events),
+    )
+    and not hides_a_dip(outcome, samples, settings.stages)
     and (every event in events { has_cause(event, samples, settings.stages, interval) })
     and (every event in events { not is_hasty_restore(event, samples, settings.stages) })
     and never_goes_back(events)
@@ -122,6 +130,15 @@ spec fn is_right_outcome(
     and samples.size > 0
     and has_right_totals(outcome, settings, samples[samples.size - 1].time)
     and is_possible(outcome, settings, samples)
+}
+
+// The recording ends below a threshold, and yet the outcome gives no sign of it. This doesn't go by
+// rules.stet.
+spec fn hides_a_dip(outcome: Outcome, samples: [Sample], stages: [Stage]) -> Bool {
+  samples.last() is some(last)
+    and (any stage in stages { last.hertz < stage.trip_hz })
+    and not outcome.ends_with_load_shed()
+    and not outcome.ends_waiting_to_trip()
 }
 
 // No load or energy is negative, or is more than the whole system has over the whole recording.
@@ -178,7 +195,7 @@ fn outcome_of(settings: Settings, replay: Replay, end: Time) -> Outcome {
   proved require replay.history.last()?.time == end
   claim is_right_outcome(result, settings, replay.history, replay.relay.interval)
 
-  waiting_since = replay.relay.waiting_since()
+  waiting_since = replay.waiting_since()
   outcome = Outcome.of(settings, replay.switches, replay.relay.first_held_back, waiting_since, end)
   proof events_have_causes(
     outcome.events, replay.switches, replay.history, settings.stages, replay.relay.interval,

@@ -94,6 +94,17 @@ proof fn due_means_stayed(relay: Relay, history: [Sample], index: Int) {
   run_is_longest(history, relay.stages[index], index < relay.shed_count, relay.interval)
 }
 
+pub proof fn timers_show_waiting(relay: Relay, history: [Sample], times: [Time?]) {
+  require history.size > 0, has_seen(relay, history), times == relay.waiting_since()
+  claim are_waiting_since(times, history, relay.stages, relay.interval, relay.shed_count)
+
+  prove every i in relay.shed_count..relay.stages.size {
+    is_below_since(relay.timers[i], history, relay.stages[i], relay.interval)
+  } by {
+    run_is_longest(history, relay.stages[i], false, relay.interval)
+  }
+}
+
 // A stage's timer once it has taken the sample in, and before any stage switches.
 spec fn timer_after(relay: Relay, index: Int, sample: Sample) -> Time? {
   require 0 <= index < relay.stages.size
