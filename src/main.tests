@@ -67,6 +67,10 @@ fn mostly_gaps(name: Str, counts: Str, to_check: Str = "--interval") -> CommandR
   refused(1, "{name}: most steps between samples are gaps ({counts}), so check {to_check}")
 }
 
+fn no_readings(name: Str) -> CommandResult {
+  refused(1, "{name}: there are samples, but no readings")
+}
+
 test "every shed and restore is printed, and then the totals" with scenarios {
   with_tool(() => {
     expect run_command("--interval 1 dip two") == CommandResult { stdout: dip_report }
@@ -900,6 +904,31 @@ test "a recorder's dropout sheds nothing, as text or as binary" with scenarios {
   })
 }
 
+const one_feeder = "system load_kw=1000\nstage trip_hz=59.3 restore_hz=59.8 delay_s=1 load_kw=360\n"
+
+test "one reading is enough for a report" with scenarios {
+  with_tool(() => {
+    write_file("event.csv", lines_of("0,0x5340 1,0x0000 2,0x0000 3,0x0000 4,0x0000"))
+    write_file("a.settings", one_feeder)
+    expect run_command("-i 1 event.csv a.settings") == CommandResult {
+      stdout: "5 samples from 0 s to 4 s, 4 without a reading, 0 gaps\n\na.settings\nNo load was shed.\n",
+    }
+  })
+}
+
+test "any other mistake is reported before there being no readings" with scenarios {
+  with_tool(() => {
+    expect run_command("-i 1 - bad", input: "0,")
+      == refused(1, "bad: line 2: expected system or stage, but found stag")
+    expect run_command("-i 1 - two", input: "0,\n0,")
+      == refused(1, "standard input: line 2: the time isn't later than that of the sample before")
+    expect run_command("--binary -i 1 - two", input: record(0, 0) + [0])
+      == refused(1, "standard input: record 2: the recording ends partway through it")
+    expect run_command("-i 1 - two", input: "0,\n2,")
+      == mostly_gaps("standard input", "1 gap in 1 step")
+  })
+}
+
 test "zeros and negative frequencies are counted as without a reading" with scenarios {
   with_tool(() => {
     write_file(
@@ -1177,6 +1206,14 @@ test "a library's recording that's mostly gaps says to check interval_s" with sc
     write_file("events/index.txt", events_index.replace("0.5", "0.1"))
     expect run_command("--library events fast.settings")
       == mostly_gaps("events/fault.csv", "5 gaps in 5 steps", "interval_s")
+  })
+}
+
+test "a dead recorder doesn't pass as ridden through" with scenarios {
+  with_library(() => {
+    write_file("events/fault.csv", List.filled_by(200, at => "{at * 5}e-1,0x0000\n").join(""))
+    expect run_command("--library events fast.settings") == no_readings("events/fault.csv")
+    expect run_command("-i 0.5 events/fault.csv fast.settings") == no_readings("events/fault.csv")
   })
 }
 
