@@ -916,6 +916,33 @@ test "one reading is enough for a report" with scenarios {
   })
 }
 
+test "a recording is refused just when none of its samples is a reading" (
+  first: Bool,
+  others: List<Bool>,
+) with scenarios {
+  is_reading = [first] + others
+  readings = List.filled_by(is_reading.size, at => model.Reading {
+    time: at * 1_000_000,
+    microhertz: if is_reading[at] { 60_000_000 } else { none },
+  })
+
+  with_tool(() => {
+    write_file("events/text", model_text.text_recording(readings))
+    write_file("events/binary", model_text.binary_recording(readings))
+    for (format, flag) in [("text", ""), ("binary", "--binary ")] {
+      write_file("events/index.txt", "recording file={format} interval_s=1 format={format}")
+      for arguments in ["{flag}-i 1 events/{format} two", "--library events two"] {
+        printed = run_command(arguments)
+        if is_reading.has(true) {
+          expect printed.exit_code == 0 and printed.stdout.contains("No load was shed.")
+        } else {
+          expect printed == no_readings("events/{format}")
+        }
+      }
+    }
+  })
+}
+
 test "any other mistake is reported before there being no readings" with scenarios {
   with_tool(() => {
     expect run_command("-i 1 - bad", input: "0,")

@@ -17,6 +17,9 @@ pub fn text(summary: Summary, outcomes: [(Text, Outcome)]) -> Text {
   // No report is given for a recording in which the gaps outnumber the other steps.
   proved require summary.gaps <= (summary.samples - 1) - summary.gaps
 
+  // Nor for one that says nothing of the frequency.
+  proved require summary.without_reading < summary.samples
+
   var report = recording_line(summary)
   for (name, outcome) in outcomes {
     report.add("\n{printf.replace_control_chars(name)}\n{events_and_totals(outcome)}")
@@ -31,6 +34,7 @@ pub fn text(summary: Summary, outcomes: [(Text, Outcome)]) -> Text {
 // One recording's part of a library's report.
 pub fn library_part(file: Str, summary: Summary, outcomes: [(Text, Outcome)]) -> Text {
   proved require summary.gaps <= (summary.samples - 1) - summary.gaps
+  proved require summary.without_reading < summary.samples
 
   "Recording {printf.replace_control_chars(file)}\n{text(summary, outcomes)}\n"
 }
