@@ -30,6 +30,7 @@
 13. No report is given if a library's index, or any recording that it lists, is refused or can't be
     read.
 14. The report names every stage that's still waiting to trip when a recording ends, and no other.
+15. No report is given for a recording that has no readings.
 
 ## Other rules
 - A sample that's exactly on `trip_hz` or `restore_hz` is inside the band.
@@ -56,7 +57,7 @@
 - A recording is refused if it has no samples, or a time isn't later than the one before.
 - A recording with gaps in exactly half of its steps is accepted, and so is a single sample. Samples
   without a reading count as samples. The refusal gives the counts of gaps and of steps, and comes only
-  if the files have no other mistake.
+  if the files have no other mistake. But it does come before the refusal for having no readings.
 - A text recording may have blank lines, lines that begin with `#`, and before its first sample header
   lines, which begin with `time` and don't end in a reading such as `0x5380`.
 - Lines of a recording, of settings or of an index end in LF or CR LF. A line with a CR inside it is

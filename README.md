@@ -48,8 +48,8 @@ one for each such stage, with the time from which its delay is running:
     Stage 1 was still waiting to trip at the end, since 1.4 s.
 
 It exits with 0 after a report, 1 for a mistake in a recording, a settings file or a library's index, or
-a recording that's mostly gaps, 2 for a wrong command line or a file that can't be read, and 3 if the
-report can't be written.
+a recording that's mostly gaps or has no readings, 2 for a wrong command line or a file that can't be
+read, and 3 if the report can't be written.
 
 ## Settings
 
@@ -98,6 +98,10 @@ it loses the signal can still shed every stage.
 A recording is refused if more than half of its steps from one sample to the next are gaps, as they
 are when the interval is too short. An interval that's too long is trusted, since some recorders speed
 up during a disturbance, so missing samples then go unnoticed.
+
+A recording that has samples but not one reading is refused too. **One reading is enough,** since a real
+blackout can leave most samples without one. So a recorder that dies just after it starts can still pass
+as ridden through, and only the report's count of samples without a reading shows it.
 
 A week at 50 samples a second takes about a second as text, or 0.2 s as binary. Memory doesn't grow
 with the recording, but the report is held until the end, at about 330 bytes for each event.
@@ -170,8 +174,8 @@ src/rules.stet, src/replay.stet and src/outcome_rules.stet.
 - The first and last times, and the counts of samples, gaps and samples without a reading, are right.
 - Only blank lines, comments and headers are skipped. Any other line of a recording adds its sample, or
   is refused if it's malformed or out of order. Each binary record that's accepted adds one sample.
-- No report is written if a recording has no samples, or more than half of its steps are gaps. The check
-  that's made once it has been read refuses nothing else.
+- No report is written if a recording has no samples, has no readings, or has gaps in more than half of
+  its steps. The check that's made once it has been read refuses nothing else.
 - If a settings file, a line or a record is refused, or a read of the recording fails, no report is
   written and the exit code isn't 0 (src/main.stet).
 - The relay's step for a sample never allocates, frees or panics (src/relay.stet). Adding a shed or a
@@ -212,7 +216,8 @@ when there must be no report. That good input does get one is only tested.
   recording which stops partway through a record is refused.
 - What the text of a setting or a sample means, which texts are malformed, and that good binary records
   are accepted. The shortcut for the usual line is tested against the general parser.
-- The message for a recording that's mostly gaps, its exit code of 1, and that other mistakes come first.
+- The messages for a recording that's mostly gaps or has no readings, their exit code of 1, and that other
+  mistakes come first.
 - That comments and line ends don't change what a file means.
 - Decoding half floats, for all 65,536 of them. That includes turning zeros, negative numbers and
   infinities into NaNs, which is how they come under the rules above.

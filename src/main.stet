@@ -63,6 +63,11 @@ fn read_index(folder: Path) -> List<Entry> {
 }
 
 fn read_lines(take input: io.Reader, name: Str, edit study: Study) {
+  claim study.has_setup_of(old study)
+  claim if succeeds {
+    Study.add_line never failed and io.Reader.each_line never failed and io.Reader.fill never failed
+  }
+
   var line_number = 0
   input.each_line(f: line => {
     line_number += 1
@@ -73,6 +78,11 @@ fn read_lines(take input: io.Reader, name: Str, edit study: Study) {
 }
 
 fn read_records(take input: io.Reader, name: Str, edit study: Study) {
+  claim study.has_setup_of(old study)
+  claim if succeeds {
+    Study.add_records never failed and io.Reader.fill never failed
+  }
+
   {
     while input.fill(record_size) >= record_size {
       size = input.buffered().size / record_size * record_size
@@ -106,6 +116,7 @@ inline fn replay(
   }
 
   claim if succeeds { 2 * result.0.gaps <= result.0.samples - 1 }
+  claim if succeeds { result.0.without_reading < result.0.samples }
   claim if succeeds {
     result.1.size == candidates.size
       and every i, candidate in candidates { result.1[i].0 == candidate.name }
@@ -172,6 +183,7 @@ fn replay_listed(
 
   // These pass on what `replay` claims, which keeps the proof of the library's loop quick.
   claim if succeeds { 2 * result.0.gaps <= result.0.samples - 1 }
+  claim if succeeds { result.0.without_reading < result.0.samples }
   claim if succeeds {
     result.1.size == candidates.size
       and every i, candidate in candidates { result.1[i].0 == candidate.name }

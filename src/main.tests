@@ -893,9 +893,9 @@ test "any other mistake is reported before too many gaps" with scenarios {
 
 test "a recorder's dropout sheds nothing, as text or as binary" with scenarios {
   bits: u16 = each(0x0000, 0x8000, 0xd380)
-  text = List.filled_by(4, tenth => "0.{tenth},0x{Int(bits).hex(4)}\n").join("")
-  records = [0, 1, 2, 3].flat_map(tenth => record(tenth * 100_000, bits))
-  expected = "4 samples from 0 s to 0.3 s, 4 without a reading, 0 gaps\n\nfast\nNo load was shed.\n"
+  text = List.filled_by(4, tenth => "0.{tenth},0x{Int(bits).hex(4)}\n").join("") + "0.4,0x5380"
+  records = [0, 1, 2, 3].flat_map(tenth => record(tenth * 100_000, bits)) + record(400_000, 0x5380)
+  expected = "5 samples from 0 s to 0.4 s, 4 without a reading, 0 gaps\n\nfast\nNo load was shed.\n"
   with_tool(() => {
     write_file("fast", fast_settings)
     expect run_command("-i 0.1 - fast", input: text) == CommandResult { stdout: expected }

@@ -23,6 +23,7 @@ pub table Problem | message: Str {
   out_of_order    | "the time isn't later than that of the sample before"
   cut_short       | "the recording ends partway through it"
   no_samples      | "there are no samples"
+  no_readings     | "there are samples, but no readings"
 }
 
 // The interval is too short for the recording, so hardly any delay could pass.
@@ -144,6 +145,7 @@ pub fn Decoder.finish(take self, on_block: fn([Sample])) -> Summary {
   if @seen.samples == 0 { fail Problem.no_samples }
   steps = @seen.samples - 1
   if @seen.gaps > steps / 2 { fail MostlyGaps { gaps: @seen.gaps, steps } }
+  if @seen.without_reading == @seen.samples { fail Problem.no_readings }
 
   on_block(@block)
   @seen

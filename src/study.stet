@@ -80,7 +80,8 @@ pub fn Study.add_records(edit self, records: [u8]) {
 pub fn Study.finish(take self) -> (Summary, List<(Text, Outcome)>) {
   spec samples = old @decoder.accepted
   spec interval = old @decoder.interval
-  claim fails == (samples.size == 0 or 2 * gap_count(samples, interval) > samples.size - 1)
+  spec has_reading = any sample in samples { not sample.hertz.is_nan() }
+  claim fails == (not has_reading or 2 * gap_count(samples, interval) > samples.size - 1)
   claim if succeeds { is_summary_of(result.0, samples, interval) }
   claim if succeeds {
     result.1.size == old @candidates.size and every i, candidate in old @candidates {
