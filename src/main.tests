@@ -1001,6 +1001,52 @@ test "the smallest frequency is a reading, and a zero starts the restore delay a
   })
 }
 
+test "an overflow restores nothing in the middle of a dip, as text or as binary" with scenarios {
+  bits = List<u16>.filled(4, 0x5340) + List<u16>.filled(4, 0x7bff) + [0x5340]
+  text = List.filled_by(bits.size, tenth => "0.{tenth},0x{Int(bits[tenth]).hex(4)}\n").join("")
+  records = List.filled_by(bits.size, tenth => record(tenth * 100_000, bits[tenth])).join([])
+  with_tool(() => {
+    write_file("fast", fast_settings)
+    printed = run_command("-i 0.1 - fast", input: text)
+    expect printed.stdout.contains("4200 kW at the peak") and not printed.stdout.contains("restore")
+    expect printed.stdout.starts_with("9 samples from 0 s to 0.8 s, 4 without a reading, 0 gaps\n")
+    expect run_command("--binary -i 0.1 - fast", input: records) == printed
+  })
+}
+
+// 0x63d0 is 1000 Hz, and 0x63d1 is 1000.5.
+test "1000 Hz is a reading, and nothing above it is" with scenarios {
+  with_tool(() => {
+    write_file(
+      "event.csv",
+      lines_of("0,0x5340 1,0x5340 2,0x7bff 3,0x7bff 4,0x63d1 5,0x63d1 6,0x63d0 7,0x63d0"),
+    )
+    write_file("a.settings", one_feeder)
+    expected = """
+      8 samples from 0 s to 7 s, 4 without a reading, 0 gaps
+
+      a.settings
+      time (s)  event    stage  frequency (Hz)  connected (kW)
+      1.000000  shed         1        58.00000         640.000
+      7.000000  restore      1      1000.00000        1000.000
+      Load lost: 360 kW at the peak, 0.600 kWh in all
+      Longest outage: 6 s, from 1 s to 7 s
+
+      """
+    expect run_command("-i 1 event.csv a.settings") == CommandResult { stdout: expected }
+  })
+}
+
+test "a threshold may be above 1000 Hz, but an overflow doesn't trip it" with scenarios {
+  with_tool(() => {
+    write_file("high", one_feeder.replace("59.3", "70000").replace("59.8", "80000"))
+    expect run_command("-i 1 - high", input: lines_of("0,0x5380 1,0x63d1 2,0x7bff"))
+      == CommandResult {
+        stdout: "3 samples from 0 s to 2 s, 2 without a reading, 0 gaps\n\nhigh\nNo load was shed.\n",
+      }
+  })
+}
+
 test "bad input gives its place, and no report" with scenarios {
   with_tool(() => {
     expect run_command("-i 1 dip two bad")
@@ -1241,6 +1287,13 @@ test "a dead recorder doesn't pass as ridden through" with scenarios {
     write_file("events/fault.csv", List.filled_by(200, at => "{at * 5}e-1,0x0000\n").join(""))
     expect run_command("--library events fast.settings") == no_readings("events/fault.csv")
     expect run_command("-i 0.5 events/fault.csv fast.settings") == no_readings("events/fault.csv")
+  })
+}
+
+test "an overflow isn't the one reading that a recording needs" with scenarios {
+  with_library(() => {
+    write_file("events/fault.csv", lines_of("0,0x0000 0.5,0x7e00 1, 1.5,0x7bff"))
+    expect run_command("--library events fast.settings") == no_readings("events/fault.csv")
   })
 }
 
