@@ -26,8 +26,9 @@ pub fn settings_file(settings: Settings) -> Text {
   text
 }
 
-// A NaN, both infinities, both zeros, -60 Hz and the negative number that's nearest to zero.
-const no_frequency = [0x7e00, 0x7c00, 0xfc00, 0x0000, 0x8000, 0xd380, 0x8001]
+// A NaN, both infinities, both zeros, -60 Hz, the negative number that's nearest to zero, and the
+// first and the last number above 1000 Hz.
+const no_frequency = [0x7e00, 0x7c00, 0xfc00, 0x0000, 0x8000, 0xd380, 0x8001, 0x63d1, 0x7bff]
 
 // 0x5000 is 32 Hz. A reading with no frequency takes turns at each way of writing that.
 fn bits_of(reading: Reading, at: Int) -> Int {

@@ -2,9 +2,11 @@
 import half { F16 }
 import ./units { Interval, Time }
 
+// No grid runs faster than this.
+const max_hertz = 1000.0
+
 // `hertz` is NaN if the recorder had no reading.
-pub data Sample { time: Time, hertz: F64 }
-  where hertz.is_nan() or (hertz.is_finite() and hertz > 0.0)
+pub data Sample { time: Time, hertz: F64 } where hertz.is_nan() or 0.0 < hertz <= max_hertz
 
 pub fn Sample.without_reading(time: Time) -> Sample { Sample { time, hertz: F64.nan() } }
 

@@ -1,12 +1,12 @@
-test "every finite half float above zero is decoded as IEEE 754 defines it, and no other is a reading" {
+test "each half float above 0 and up to 1000 is decoded as IEEE 754 says, and no other is a reading" {
   for bits in 0..=0xffff {
     exponent = (bits >> 10) & 31
     fraction = bits & 1023
     hertz = Sample.from_half(0, u16(bits)).hertz
-    if exponent == 31 or bits == 0 or bits >= 0x8000 {
+    steps = if exponent == 0 { fraction } else { (1024 + fraction) << (exponent - 1) }
+    if exponent == 31 or bits == 0 or bits >= 0x8000 or steps > 1000 * 16_777_216 {
       expect hertz.is_nan()
     } else {
-      steps = if exponent == 0 { fraction } else { (1024 + fraction) << (exponent - 1) }
       expect hertz * 16_777_216.0 == F64(steps)
     }
   }

@@ -168,7 +168,7 @@ spec fn is_caused_at(
 
   0 <= at < samples.size
     and identical(event.sample, samples[at])
-    and event.sample.hertz > 0.0
+    and 0.0 < event.sample.hertz <= 1000.0
     and 1 <= event.stage <= stages.size
     and match event.action {
       :shed => stayed_below(samples[..at + 1], stages[event.stage - 1], interval)
