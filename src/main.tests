@@ -735,7 +735,7 @@ fn first_mention(printed: Str, stage: Int) -> Seconds? {
   printed.lines()
     .filter_map(line => match line.words().list() {
       [time, "shed", number, ..] if number == "{stage}" => Seconds.read(time)
-      ["Stage", number, .., time, "s."] if number == "{stage}" => Seconds.read(time)
+      ["Stage", number, "was", "held", .., time, "s."] if number == "{stage}" => Seconds.read(time)
       else => none
     })
     .min()
