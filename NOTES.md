@@ -31,6 +31,7 @@
     read.
 14. The report names every stage that's still waiting to trip when a recording ends, and no other.
 15. No report is given for a recording that has no readings.
+16. A frequency above 1000 Hz resets every pending timer, and never causes a trip or a restore.
 
 ## Other rules
 - A sample that's exactly on `trip_hz` or `restore_hz` is inside the band.

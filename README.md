@@ -91,9 +91,10 @@ both little-endian.
 
 `--interval` is the recorder's time between samples. A sample is missing wherever two are more than
 one and a half intervals apart, which the report counts as a gap. A gap resets every timer, and so does
-a sample without a reading: a NaN, an infinity, a zero, a negative frequency or an empty one. Every
-finite frequency above zero is a reading, however small, so a recorder that writes a tiny number when
-it loses the signal can still shed every stage.
+a sample without a reading: a NaN, an infinity, a zero, a negative frequency, one above 1000 Hz or an
+empty one. **Every frequency above zero and up to 1000 Hz is a reading,** however unlikely. So a recorder
+that writes a tiny number when it loses the signal can still shed every stage, and one that writes
+1000 Hz can restore them. Settings may have thresholds above 1000 Hz.
 
 A recording is refused if more than half of its steps from one sample to the next are gaps, as they
 are when the interval is too short. An interval that's too long is trusted, since some recorders speed
@@ -161,7 +162,7 @@ src/rules.stet, src/replay.stet and src/outcome_rules.stet.
   to the delay, and doesn't change the time that a connected stage needs to trip.
 - No stage comes back within its `restore_after_s` of a NaN or of a sample that isn't above its band.
 - A NaN or a gap resets every timer, and nothing switches at a NaN. Every shed and restore is at a
-  frequency above zero.
+  frequency above zero and no higher than 1000 Hz.
 - The events are all of those sheds and restores and no others, in time order. Each sheds the mildest
   stage that's connected or restores the most severe one that's shed, and has the load that's left on.
 - Every stage that was held back is given with the time of the first sample at which it was, and no
@@ -219,9 +220,9 @@ when there must be no report. That good input does get one is only tested.
 - The messages for a recording that's mostly gaps or has no readings, their exit code of 1, and that other
   mistakes come first.
 - That comments and line ends don't change what a file means.
-- Decoding half floats, for all 65,536 of them. That includes turning zeros, negative numbers and
-  infinities into NaNs, which is how they come under the rules above.
+- Decoding half floats, for all 65,536 of them. That includes turning zeros, negative numbers,
+  infinities and all else above 1000 Hz into NaNs, which is how they come under the rules above.
 
 That the stages go from mild to severe, have bands the right way up and drop no more than the system's
 load is checked at run time, and the proofs rely on that check. They also rely on a check that each
-sample is a NaN or a finite frequency above zero, and one that `min_kw` isn't above `max_kw`.
+sample is a NaN or a frequency above zero and up to 1000 Hz, and one that `min_kw` isn't above `max_kw`.

@@ -10,14 +10,10 @@ pub data Sample { time: Time, hertz: F64 } where hertz.is_nan() or 0.0 < hertz <
 
 pub fn Sample.without_reading(time: Time) -> Sample { Sample { time, hertz: F64.nan() } }
 
-// An infinity, a zero or a negative number is a fault in the recorder, so it counts as no reading.
+// An overflow, a zero or a negative number is a fault in the recorder, so it counts as no reading.
 pub fn Sample.from_half(time: Time, bits: u16) -> Sample {
   hertz = F64(F16.from_bits(bits).to_f32())
-  if hertz.is_finite() and hertz > 0.0 {
-    Sample { time, hertz }
-  } else {
-    Sample.without_reading(time)
-  }
+  if 0.0 < hertz <= max_hertz { Sample { time, hertz } } else { Sample.without_reading(time) }
 }
 
 // Returns whether a sample is missing between two that follow each other in a recording. Half an
