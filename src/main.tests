@@ -1075,6 +1075,17 @@ test "a lone CR can't hide a stage in a comment" with scenarios {
   })
 }
 
+test "a # can't cut a number short" with scenarios {
+  with_tool(() => {
+    write_file(
+      "a.settings",
+      "system load_kw=12000 # the island\nstage trip_hz=59.3 restore_hz=59.8 delay_s=1 load_kw=1#00\n",
+    )
+    expect run_command("-i 1 - a.settings", input: lines_of("0,0x5380 1,0x5380"))
+      == refused(1, "a.settings: line 2: load_kw must be a number above 0, with at most 3 decimals")
+  })
+}
+
 test "a line that ends in a reading isn't a header" with scenarios {
   first = each("time,frequency0,0x5350", "time=0, 0x5350")
   with_tool(() => {
@@ -1665,6 +1676,36 @@ test "after the misses, a library names each recording that ended before a trip"
       """
     expect run_command("--library events slow.settings quick.settings")
       == CommandResult { stdout: expected }
+  })
+}
+
+test "a name with a # in it is replayed, and keeps its bound" with scenarios {
+  with_tool(() => {
+    write_file(
+      "events/index.txt",
+      "#Events on file\nrecording interval_s=1 file=event#2 max_kw=0\t#min_kw=9 is only a comment\n",
+    )
+    write_file("events/event#2", lines_of("0,0x5340 1,0x5340 2,0x5380 3,0x5380"))
+    write_file("events/event", lines_of("0,0x5380 1,0x5380"))
+    write_file("a.settings", one_feeder)
+    expected = """
+      Recording event#2
+      4 samples from 0 s to 3 s, 0 without a reading, 0 gaps
+
+      a.settings
+      time (s)  event    stage  frequency (Hz)  connected (kW)
+      1.000000  shed         1        58.00000         640.000
+      3.000000  restore      1        60.00000        1000.000
+      Load lost: 360 kW at the peak, 0.200 kWh in all
+      Longest outage: 2 s, from 1 s to 3 s
+
+      Totals for 1 recording
+      settings    sheds  peak (kW)  lost (kWh)  longest outage (s)  stages held back  misses
+      a.settings      1    360.000       0.200            2.000000                 0       1
+      a.settings shed too much in event#2: 360 kW at the peak, against at most 0 kW.
+
+      """
+    expect run_command("--library events a.settings") == CommandResult { stdout: expected }
   })
 }
 
