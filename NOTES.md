@@ -67,8 +67,10 @@
   are settings or an index that are cut inside their last number.
 - Settings or an index that aren't UTF-8 count as a file that can't be read.
 - `--library` takes no value of its own. It makes the first operand a library's folder.
-- An index has no quoting, so it can't list a name with a space or a `#` in it. Names are compared
-  exactly, and one that's listed twice is refused at its second line.
+- An index has no quoting, so it can't list a name with a space in it. Names are compared exactly, and
+  one that's listed twice is refused at its second line.
+- White space in settings or an index is a space, a tab or a form feed. So a `#` after a no-break space
+  is part of its word.
 - A link in a library's folder is followed only if it stays in that folder. One that leads out is a
   file that can't be read.
 - The count of recordings above a library's totals groups its thousands, as the count of samples does.

@@ -62,6 +62,9 @@ A stage sheds once the frequency has been below `trip_hz` for `delay_s`, and res
 above `restore_hz` for `delay_s`. Between the two is its restore band, where nothing changes. Stages
 shed in the file's order and restore in reverse, and one whose delay has passed waits for its turn.
 
+A `#` begins a comment only at the start of a line or after white space. Anywhere else it's part of its
+word, so `load_kw=1#00` is malformed, and a library's index can have `file=event#2`.
+
 To bring a stage's load back later than that, give it the optional field `restore_after_s`, which is
 written like `delay_s` and may come anywhere among its fields:
 
@@ -219,7 +222,7 @@ when there must be no report. That good input does get one is only tested.
   are accepted. The shortcut for the usual line is tested against the general parser.
 - The messages for a recording that's mostly gaps or has no readings, their exit code of 1, and that other
   mistakes come first.
-- That comments and line ends don't change what a file means.
+- That comments and line ends don't change what a file means, and that a `#` inside a word stays in it.
 - Decoding half floats, for all 65,536 of them. That includes turning zeros, negative numbers,
   infinities and all else above 1000 Hz into NaNs, which is how they come under the rules above.
 

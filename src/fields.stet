@@ -15,7 +15,9 @@ pub fn each_line(text: Str, handle: fn(Str, [Str]) fails LineError) {
       fail FileError { line_number: index + 1, message }
     }
 
-    words = line.cut('#').0.words().list()
+    // Only a # that begins a word begins a comment.
+    var words = line.words().list()
+    if words.find_where(word => word.starts_with("#")) is some(comment) { words.truncate(comment) }
     keyword = words.first() else continue
     handle(keyword, words[1..]) catch e {
       fail FileError { line_number: index + 1, message: e.message }

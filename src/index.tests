@@ -43,7 +43,7 @@ test "a name can't lead out of the folder" {
 }
 
 test "any other name is accepted" {
-  name = each("-", "...", ".a", "a..b", "a=b", "orage-été")
+  name = each("-", "...", ".a", "a..b", "a=b", "#", "#a", "a#", "orage-été")
   expect parse(storm_line.replace("storm.csv", name))[0].file == name
 }
 
@@ -71,7 +71,7 @@ test "a format is text or binary" {
 }
 
 test "a bound that's malformed, negative or would need rounding is refused" {
-  bad = each("", "nan", "-0.001", "1.0001", "1e20", "5kW")
+  bad = each("", "nan", "-0.001", "1.0001", "1e20", "5kW", "1#0")
   expect line_refusal("10", bad) == "1: min_kw must be a number from 0 up, with at most 3 decimals"
   expect line_refusal("20", bad) == "1: max_kw must be a number from 0 up, with at most 3 decimals"
 }

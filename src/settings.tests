@@ -77,7 +77,7 @@ test "restore_after_s has the range of delay_s, comes once, and doesn't stand in
 }
 
 test "a number that's malformed, out of range or would need rounding is refused" {
-  bad = each("", "nan", "-1", "1.0000001", "1e20", "5Hz")
+  bad = each("", "nan", "-1", "1.0000001", "1e20", "5Hz", "1#0")
   expect stage_refusal("59.3", bad)
     == "2: trip_hz must be a number above 0, with at most 6 decimals"
   expect stage_refusal("0.3", bad)
