@@ -29,10 +29,12 @@ test "$(grep -c '^settings shed too much in [0-9]*.bin: 360 kW' out)" = 2500
 ln -sf 0.csv events/2499.csv
 "$PROGRAM" --library events settings | diff out -
 
-cp events/0.csv outside.csv
-ln -sf ../outside.csv events/2499.csv
-code=0
-"$PROGRAM" --library events settings > out 2> err || code=$?
-test "$code" = 2
-test ! -s out
-grep -q 'events/2499.csv' err
+for name in 2499.csv index.txt; do
+  cp "events/$name" outside
+  ln -sf ../outside "events/$name"
+  code=0
+  "$PROGRAM" --library events settings > out 2> err || code=$?
+  test "$code" = 2
+  test ! -s out
+  echo "shedder: events/$name: access is denied" | diff - err
+done
