@@ -71,6 +71,8 @@
   one that's listed twice is refused at its second line.
 - White space in settings or an index is a space, a tab or a form feed. So a `#` after a no-break space
   is part of its word.
-- A link in a library's folder is followed only if it stays in that folder. One that leads out is a
-  file that can't be read.
+- A link in a library's folder is followed only if it ends in that folder. One that leads out is a file
+  that can't be read, and gives one line that names it. An index's link may step outside on the way, but
+  a recording's may not. An absolute link stays inside if it begins with the folder's path, as that was
+  given or as it's resolved.
 - The count of recordings above a library's totals groups its thousands, as the count of samples does.

@@ -212,6 +212,7 @@ when there must be no report. That good input does get one is only tested.
   report too.
 - What an index means, which ones are refused, that each entry opens its own file, and the order of
   failures.
+- Which links in a library's folder are followed, and that any other gives one line and exit code 2.
 - That the report first mentions each stage, as shed or held back, just when it would trip alone.
 - That the report names as waiting just the stages that would shed if the last sample went on.
 - That the report says so when load is still shed at the end, and only then, in a library's totals too.

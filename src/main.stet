@@ -7,6 +7,7 @@ import io
 import system
 import ./fields { FileError }
 import ./index { Entry }
+import ./links
 import ./outcome { Outcome }
 import ./recording { Format, Summary, record_size }
 import ./report
@@ -58,6 +59,7 @@ fn read_index(folder: Path) -> List<Entry> {
   claim if succeeds { index.parse never failed and io.read_text never failed }
 
   path: Path = "{folder}/index.txt"
+  if links.index_leads_out(folder, path) { fail io.error(path, :denied) }
   text = io.read_text(path)
   index.parse(text) catch e { fail mistake_in(path.display(), e) }
 }
@@ -198,7 +200,9 @@ fn replay_listed(
       and io.Reader.fill never failed
   }
 
-  path: Path = "{folder}/{system.decode_file_name(entry.file)}"
+  name = system.decode_file_name(entry.file)
+  path: Path = "{folder}/{name}"
+  if links.recording_leads_out(folder, name) { fail io.error(path, :denied) }
   replay(io.reader(path), entry.format, entry.interval, candidates, path.display(), "interval_s")
 }
 

@@ -37,7 +37,7 @@ stray = ["../events/", "../alias/", "away/../events/", "sub/up/../events/"]
 
 # The same from the root. The folder's own path is inside it, as it's resolved or as it was given.
 rooted_stay = [f"{here}/events/", f"/{here}/./events/", f"{here}/events/sub/../"]
-rooted_stray = [f"{here}/other/../events/", f"{here}/events/../events/"]
+rooted_stray = [f"{here}/alias/", f"{here}/other/../events/", f"{here}/events/../events/"]
 
 # From the folder to a good file in it, or to anything else.
 good = ["good", "to_good"]
@@ -45,15 +45,18 @@ bad = ["../outside", "to_outside", "away/outside", "../settings", "../lost", "..
 bad += ["sub", "good/", "good/../../outside", "lost/../../outside"]
 
 
+def names_in(path):
+    return [name for name in path.split("/") if name not in ("", ".")]
+
+
 # Gives each target, and whether it's followed as a recording and as an index.
 def targets(folder):
-    own = f"{here}/alias/"
-    starts = stay + stray + rooted_stay + rooted_stray + [own]
-    for start, end in itertools.product(starts, good + bad):
-        stays = start in stay + rooted_stay or (start == own and folder.endswith("alias"))
+    as_given = names_in(os.path.join(here, folder))
+    for start, end in itertools.product(stay + stray + rooted_stay + rooted_stray, good + bad):
+        stays = start in stay + rooted_stay or names_in(start) == as_given
         yield start + end, stays and end in good, end in good
     for first, second in itertools.product(stay[1:] + rooted_stay, stay + stray):
-        yield first + second + "good", second in stay, True
+        yield first + second + "good", second in stay or names_in(first + second) == as_given, True
     yield "../back", False, True
     yield "chain38", True, True
     for target in ["chain41", f"{here}/outside", f"{here}/events", "/", "/dev/null"]:
@@ -83,7 +86,7 @@ for name, text in contents.items():
     report = run("events")
     assert report[0] == 0 and report[2] == "", report
 
-    for folder in ["events", "alias", f"{here}/alias", "events/sub/.."]:
+    for folder in ["events", "alias", f"{here}/alias", "events/sub/..", "events/../events"]:
         for target, as_recording, as_index in targets(folder):
             link(f"events/{name}", target)
             code, out, err = result = run(folder)
