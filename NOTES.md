@@ -1,10 +1,7 @@
 # Notes
 
 ## Open questions
-- May a stage's `restore_after_s` be shorter than its `delay_s`? Taken at its word, the ticket that
-  added the field would let such a stage restore before its full delay, which SPEC.md and rule 2 forbid.
-  The ticket asks for longer waits, has no case with a shorter one, and doesn't lift that rule. So for
-  now the settings are accepted, and that stage waits for `delay_s`.
+None.
 
 ## Rules that must always hold
 1. A stage trips only after the frequency has stayed below its threshold for its own delay,

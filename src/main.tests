@@ -655,6 +655,29 @@ test "restore_after_s can't bring a stage back before its full delay" with scena
   })
 }
 
+test "a restore_after_s that's shorter than delay_s is accepted, and the stage waits for delay_s"
+    with scenarios {
+  with_tool(() => {
+    write_file(
+      "event.csv",
+      lines_of("0,0x5340 1,0x5340 2,0x5340 3,0x5340 4,0x5380 5,0x5380 6,0x5380 7,0x5380 8,0x5380"),
+    )
+    write_file("a.settings", one_feeder.replace("delay_s=1", "delay_s=3 restore_after_s=1"))
+    expected = """
+      9 samples from 0 s to 8 s, 0 without a reading, 0 gaps
+
+      a.settings
+      time (s)  event    stage  frequency (Hz)  connected (kW)
+      3.000000  shed         1        58.00000         640.000
+      7.000000  restore      1        60.00000        1000.000
+      Load lost: 360 kW at the peak, 0.400 kWh in all
+      Longest outage: 4 s, from 3 s to 7 s
+
+      """
+    expect run_command("-i 1 event.csv a.settings") == CommandResult { stdout: expected }
+  })
+}
+
 // Runs the command on a recording as text and as binary, and returns what the model prints.
 fn expect_model_report(recorder: Recorder, plans: [SettingsPlan], stretches: [Stretch]) -> Text {
   candidates = plans.map(plan => model.settings_of(plan, recorder))
