@@ -1,6 +1,10 @@
 // These tests run the real main on a simulated machine.
+import file_details
 import random
-import server/scenarios { CommandResult, run_command, start_command, write_file }
+import sim
+import system
+import unix { FileControl, FileInfo }
+import server/scenarios { CommandResult, main_host, run_command, start_command, write_file }
 import ./model { BoundPlan, ListingPlan, Recorder, SettingsPlan, StagePlan, Stretch, WaitPlan }
 import ./model_text
 import ./units { Seconds }
@@ -1305,6 +1309,50 @@ test "an index can't name a file outside its folder" with scenarios {
       1,
       "events/index.txt: line 2: file must be the plain name of a file in the library's folder",
     )
+  })
+}
+
+// Puts a link at `name`, and moves aside whatever was there.
+fn put_link(name: Str, target: Str) {
+  main_host().edit_disk(disk => with Fs, Disk, FileInfo, FileControl = edit disk {
+    path = system.any_path(name)
+    expect Fs.rename(:path(path), :path("{path}.old")) is :done | :failed(:missing)
+    file_details.make_symlink(system.any_path(target), path)
+  })
+}
+
+const most_file_operations = 30
+
+// Runs the command, and puts a link at `name` just before each of its file operations in turn.
+fn run_with_swap(arguments: Str, name: Str, target: Str) -> CommandResult {
+  operation = each(1..=most_file_operations)
+  (result, swap) = sim.pause_at_file_operation(
+    operation,
+    1m,
+    () => run_command(arguments),
+    _ => put_link(name, target),
+  )
+
+  if operation == most_file_operations { expect swap is none }  // So none was left out.
+  result
+}
+
+// A link that changes during the run may give any number of lines on standard error.
+fn is_report_or_unreadable(result: CommandResult, report: CommandResult) -> Bool {
+  if result.exit_code == 0 { return result.stdout == report.stdout }
+  result.exit_code == 2 and result.stdout == ""
+}
+
+test "an index's link can't be turned outward during the run" with scenarios {
+  with_library(() => {
+    write_file("events/in", events_index)
+    write_file("out", "OUTSIDE")
+    put_link("events/index.txt", "in")
+    report = run_command("--library events two")
+    expect report.exit_code == 0
+
+    result = run_with_swap("--library events two", "events/index.txt", "../out")
+    expect is_report_or_unreadable(result, report)
   })
 }
 
