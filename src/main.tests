@@ -1321,7 +1321,7 @@ fn put_link(name: Str, target: Str) {
   })
 }
 
-const most_file_operations = 30
+const most_file_operations = 50
 
 // Runs the command, and puts a link at `name` just before each of its file operations in turn.
 fn run_with_swap(arguments: Str, name: Str, target: Str) -> CommandResult {
@@ -1353,6 +1353,65 @@ test "an index's link can't be turned outward during the run" with scenarios {
 
     result = run_with_swap("--library events two", "events/index.txt", "../out")
     expect is_report_or_unreadable(result, report)
+  })
+}
+
+// Each is a name on the way to the index or a recording, and a link to put there that leads out.
+const swaps: List<(Text, Text)> = [
+  ("events/index.txt", "../other/in"),
+  ("events/index.txt", "/here/other/in"),
+  ("events/index.txt", "linked.settings"),
+  ("events/hop", "../other/in"),
+  ("events/sub/in", "../../other/in"),
+  ("events/sub", "../other"),
+  ("events/storm.csv", "../other/storm.csv"),
+  ("events/storm.csv", "linked.settings"),
+  ("events/fault.csv", "/here/other/fault.csv"),
+  ("events/sub/fault.csv", "../../other/fault.csv"),
+]
+
+// A library with plain files and links, beside a folder whose files have the same names.
+fn with_linked_library(scene: fn()) {
+  with_library(() => {
+    write_file("events/sub/in", events_index)
+    write_file("events/sub/fault.csv", lines_of("0,0x5380 0.5,0x5380"))
+    put_link("events/index.txt", "hop")
+    put_link("events/hop", "sub/in")
+    put_link("events/fault.csv", "/here/events/sub/fault.csv")
+    put_link("events/linked.settings", "../two")
+    for name in ["in", "storm.csv", "fault.csv"] { write_file("other/{name}", "OUTSIDE") }
+    scene()
+  })
+}
+
+test "nothing outside a library is read, whichever of its names becomes a link, and whenever"
+    with scenarios {
+  (name, target) = each(swaps)
+  with_linked_library(() => {
+    arguments = "--library events events/linked.settings"
+    report = run_command(arguments)
+    expect report.exit_code == 0
+    expect is_report_or_unreadable(run_with_swap(arguments, name, target), report)
+  })
+}
+
+test "a run keeps to one folder, even if the way to that folder changes" with scenarios {
+  (folder, name, target) = each(
+    ("alias", "alias", "other"),
+    ("events", "events", "other"),
+    ("events/sub/..", "events/sub", "../other/sub"),
+  )
+
+  with_library(() => {
+    put_link("alias", "events")
+    write_file("events/sub/empty", "")
+    write_file("other/sub/empty", "")
+    for file in ["storm.csv", "fault.csv"] { write_file("other/{file}", "OUTSIDE") }
+    report = run_command("--library {folder} two")
+    expect report.exit_code == 0
+
+    // The other folder has no index, so a run that begins there reads nothing.
+    expect is_report_or_unreadable(run_with_swap("--library {folder} two", name, target), report)
   })
 }
 
