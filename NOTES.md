@@ -29,6 +29,8 @@ None.
 14. The report names every stage that's still waiting to trip when a recording ends, and no other.
 15. No report is given for a recording that has no readings.
 16. A frequency above 1000 Hz resets every pending timer, and never causes a trip or a restore.
+17. Nothing outside a library's folder is ever read as its index or as one of its recordings, even if
+    links change during the run.
 
 ## Other rules
 - A sample that's exactly on `trip_hz` or `restore_hz` is inside the band.
@@ -68,8 +70,7 @@ None.
   one that's listed twice is refused at its second line.
 - White space in settings or an index is a space, a tab or a form feed. So a `#` after a no-break space
   is part of its word.
-- A link in a library's folder is followed only if it ends in that folder. One that leads out is a file
-  that can't be read, and gives one line that names it. An index's link may step outside on the way, but
-  a recording's may not. An absolute link stays inside if it begins with the folder's path, as that was
-  given or as it's resolved.
+- An absolute link is compared with a library's path a name at a time, so an extra `/` or `./` in either
+  isn't another spelling.
+- A link that's broken before it would leave a library, as `lost/../../out` is, is reported as broken.
 - The count of recordings above a library's totals groups its thousands, as the count of samples does.

@@ -149,6 +149,29 @@ After a failure, only the first is printed, taking the settings, then the index,
 turn. Recordings are read one at a time, and only the report's text and the totals are kept. 50,000
 copies of the example take about 2 s and 110 MB, for a report of 84 MB.
 
+### Links
+
+The program may read only what its command line names. In a library, the index or a recording may be a
+link, which is followed just when it **stays inside the folder at every step.** So `events/index.txt` may be
+linked to `in` or `sub/in`, but not to `../events/in`.
+
+An absolute link starts inside if it begins with the folder's full path with links resolved, or with the
+path on the command line if that's absolute. No other spelling counts. So if `alias` is linked to `events`,
+`--library alias` refuses an absolute link that's spelled through `alias`, and giving the full path of
+`alias` follows it.
+
+A link that leads out gives no report, exit code 2 and one line, even if nothing is at its far end:
+
+    shedder: events/index.txt: access is denied
+
+Nothing outside the folder is read even if links change during the run, though such a run may give more
+lines, or another reason. A hard link or a mount in the folder counts as inside it. On Linux, reading a
+library needs /proc.
+
+The folder itself may be a link, and may be spelled in any way. A run keeps to the folder that it began in,
+and exits with 2 if the path then leads to a file outside that. Settings files, and a recording that's
+replayed alone, may be links to anywhere.
+
 ## What's proved
 
 These hold for any settings and any recording. They start from the decoded samples and settings, and end
@@ -212,7 +235,9 @@ when there must be no report. That good input does get one is only tested.
   report too.
 - What an index means, which ones are refused, that each entry opens its own file, and the order of
   failures.
-- Which links in a library's folder are followed, and that any other gives one line and exit code 2.
+- Which links in a library's folder are followed, and that any other gives its one line and exit code 2.
+- That nothing outside a library's folder is read while links change. Where each file really is gets
+  checked once it's open, before any of it is read.
 - That the report first mentions each stage, as shed or held back, just when it would trip alone.
 - That the report names as waiting just the stages that would shed if the last sample went on.
 - That the report says so when load is still shed at the end, and only then, in a library's totals too.

@@ -7,7 +7,7 @@ import io
 import system
 import ./fields { FileError }
 import ./index { Entry }
-import ./links
+import ./links { Library }
 import ./outcome { Outcome }
 import ./recording { Format, Summary, record_size }
 import ./report
@@ -55,13 +55,14 @@ fn read_candidates(files: [cli.File]) -> List<Candidate> {
   files.map(file => Candidate { name: file.text(), settings: read_settings(file) })
 }
 
-fn read_index(folder: Path) -> List<Entry> {
-  claim if succeeds { index.parse never failed and io.read_text never failed }
+fn read_index(library: Library) -> List<Entry> {
+  claim if succeeds {
+    index.parse never failed and Library.open_index never failed and io.File.read_all never failed
+  }
 
-  path: Path = "{folder}/index.txt"
-  if links.index_leads_out(folder, path) { fail io.error(path, :denied) }
-  text = io.read_text(path)
-  index.parse(text) catch e { fail mistake_in(path.display(), e) }
+  file = library.open_index()
+  text = file.read_all().into_text() else fail file.error(:not_utf8)
+  index.parse(text) catch e { fail mistake_in(file.name, e) }
 }
 
 fn read_lines(take input: io.Reader, name: Str, edit study: Study) {
@@ -170,7 +171,7 @@ fn run_alone(options: Options) -> Text {
 }
 
 fn replay_listed(
-  folder: Path,
+  library: Library,
   entry: Entry,
   candidates: [Candidate],
 ) -> (Summary, List<(Text, Outcome)>) {
@@ -195,15 +196,14 @@ fn replay_listed(
     Study.add_line never failed
       and Study.add_records never failed
       and Study.finish never failed
-      and io.reader never failed
+      and Library.open_recording never failed
       and io.Reader.each_line never failed
       and io.Reader.fill never failed
   }
 
-  name = system.decode_file_name(entry.file)
-  path: Path = "{folder}/{name}"
-  if links.recording_leads_out(folder, name) { fail io.error(path, :denied) }
-  replay(io.reader(path), entry.format, entry.interval, candidates, path.display(), "interval_s")
+  file = library.open_recording(system.decode_file_name(entry.file))
+  name = file.name
+  replay(file.into_reader(), entry.format, entry.interval, candidates, name, "interval_s")
 }
 
 fn run_library(options: Options) -> Text {
@@ -242,21 +242,26 @@ fn run_library(options: Options) -> Text {
       and Study.add_records never failed
       and Study.finish never failed
       and io.read_text never failed
-      and io.reader never failed
+      and Library.new never failed
+      and read_index never failed
+      and Library.open_index never failed
+      and io.File.read_all never failed
+      and Library.open_recording never failed
       and io.Reader.each_line never failed
       and io.Reader.fill never failed
   }
 
   candidates = read_candidates(options.settings)
   folder = options.recording.path() else panic("Options has a folder if it's for a library")
-  entries = read_index(folder)
+  library = Library(folder)
+  entries = read_index(library)
   var text = "", cards = candidates.map(candidate => Scorecard(candidate.name))
   for at, entry in entries {
     invariant cards.size == candidates.size and every i, card in cards {
       card.name == candidates[i].name and card.entries == entries[..at]
     }
 
-    (summary, outcomes) = replay_listed(folder, entry, candidates)
+    (summary, outcomes) = replay_listed(library, entry, candidates)
     text.add(report.library_part(entry.file, summary, outcomes))
     scorecard.add_to_each(edit cards, entry, outcomes)
   }

@@ -1415,6 +1415,19 @@ test "a run keeps to one folder, even if the way to that folder changes" with sc
   })
 }
 
+test "a library's folders needn't be listable" with scenarios {
+  with_linked_library(() => {
+    report = run_command("--library events two")
+    expect report.exit_code == 0
+    folder: Path = each("events", "events/sub")
+    main_host().edit_disk(disk => with Fs, Disk, FileInfo, FileControl = edit disk {
+      file_details.chmod(folder, 0o100)
+    })
+
+    expect run_command("--library events two") == report
+  })
+}
+
 test "a library's recording that's mostly gaps says to check interval_s" with scenarios {
   with_library(() => {
     write_file("events/index.txt", events_index.replace("0.5", "0.1"))

@@ -25,6 +25,15 @@ grep -qx 'Totals for 5,000 recordings' out
 grep -Eqx 'settings +5000 +360.000 +1000.000 +2.000000 +0 +2500' out
 test "$(grep -c '^settings shed too much in [0-9]*.bin: 360 kW' out)" = 2500
 
+# The folder may be spelled in any way, and the index may be a named pipe.
+"$PROGRAM" --library /dev/fd/3 settings 3< events | diff out -
+mv events/index.txt index
+mkfifo events/index.txt
+timeout 60 sh -c 'cat index > events/index.txt' &
+"$PROGRAM" --library events settings | diff out -
+wait
+mv index events/index.txt
+
 # A link is followed inside the folder, but not out of it.
 ln -sf 0.csv events/2499.csv
 "$PROGRAM" --library events settings | diff out -

@@ -1,6 +1,6 @@
 #!/bin/sh
 # Runs the built program, $PROGRAM, on libraries whose recording or index is a link of every kind.
-# Each either gives the report and nothing else, or exits with 2 and one line that names the link.
+# Each either gives the report and nothing else, or exits with 2 and one line on what's wrong with it.
 set -eu
 
 python3 - <<'END'
@@ -35,32 +35,39 @@ for count in range(1, 42):
 stay = ["", "./", "sub/..//", "here/", "sub/up/", "\udcff/../"]
 stray = ["../events/", "../alias/", "away/../events/", "sub/up/../events/"]
 
-# The same from the root. The folder's own path is inside it, as it's resolved or as it was given.
+# The same from the root. The folder's own path is inside it, as it's resolved, or as it was given
+# if that's absolute.
 rooted_stay = [f"{here}/events/", f"/{here}/./events/", f"{here}/events/sub/../"]
 rooted_stray = [f"{here}/alias/", f"{here}/other/../events/", f"{here}/events/../events/"]
 
-# From the folder to a good file in it, or to anything else.
-good = ["good", "to_good"]
-bad = ["../outside", "to_outside", "away/outside", "../settings", "../lost", "..", "lost", "loop"]
-bad += ["sub", "good/", "good/../../outside", "lost/../../outside"]
+denied, missing = "access is denied", "no such file or folder"
+is_folder, not_folder = "it's a folder", "it isn't a folder"
+looping = "the path or the operation is invalid"
+
+# From the folder to a good file in it, or else to something that's refused for this reason.
+ends = {"good": None, "to_good": None, "lost": missing, "lost/../../outside": missing}
+ends |= {"sub": is_folder, "sub/": is_folder, "sub/..": is_folder, "loop": looping}
+ends |= dict.fromkeys(["good/", "good/.", "to_good/", "good/../../outside"], not_folder)
+ends |= dict.fromkeys(["../outside", "to_outside", "away/outside", "../settings"], denied)
+ends |= dict.fromkeys(["../lost", "away/lost", ".."], denied)
 
 
 def names_in(path):
     return [name for name in path.split("/") if name not in ("", ".")]
 
 
-# Gives each target, and whether it's followed as a recording and as an index.
+# Gives each target, and why it's refused, or None if it's followed.
 def targets(folder):
-    as_given = names_in(os.path.join(here, folder))
-    for start, end in itertools.product(stay + stray + rooted_stay + rooted_stray, good + bad):
+    as_given = names_in(folder) if os.path.isabs(folder) else None
+    for start, end in itertools.product(stay + stray + rooted_stay + rooted_stray, ends):
         stays = start in stay + rooted_stay or names_in(start) == as_given
-        yield start + end, stays and end in good, end in good
+        yield start + end, ends[end] if stays else denied
     for first, second in itertools.product(stay[1:] + rooted_stay, stay + stray):
-        yield first + second + "good", second in stay or names_in(first + second) == as_given, True
-    yield "../back", False, True
-    yield "chain38", True, True
-    for target in ["chain41", f"{here}/outside", f"{here}/events", "/", "/dev/null"]:
-        yield target, False, False
+        stays = second in stay or names_in(first + second) == as_given
+        yield first + second + "good", None if stays else denied
+    yield from [("chain38", None), ("chain41", looping), (f"{here}/events", is_folder)]
+    for target in ["../back", f"{here}/outside", f"{here}/lost", f"{here}/events2", "/", "/dev/null"]:
+        yield target, denied
 
 
 def run(folder):
@@ -86,16 +93,12 @@ for name, text in contents.items():
     report = run("events")
     assert report[0] == 0 and report[2] == "", report
 
-    for folder in ["events", "alias", f"{here}/alias", "events/sub/..", "events/../events"]:
-        for target, as_recording, as_index in targets(folder):
+    relative = ["events", "alias", "events/sub/..", "events/../events"]
+    for folder in relative + [f"{here}/alias", f"{here}/alias/", f"{here}/events/../events"]:
+        for target, reason in targets(folder):
             link(f"events/{name}", target)
-            code, out, err = result = run(folder)
-            if as_index if name == "index.txt" else as_recording:
-                is_right = result == report
-            else:
-                is_one_line = err.startswith(f"shedder: {folder}/{name}: ") and err.count("\n") == 1
-                is_right = code == 2 and out == "" and is_one_line
-            if not is_right:
+            result = run(folder)
+            if result != ((2, "", f"shedder: {folder}/{name}: {reason}\n") if reason else report):
                 wrong.append((f"{folder}/{name}", target, result))
 
 assert not wrong, f"{len(wrong)} links are wrong, and the first is {wrong[0]!a}"

@@ -20,14 +20,17 @@ for name, text in contents.items():
     with open(name, "w") as file:
         file.write(text)
 
-# Each link's own target, and one that leads out. The settings' link may, and the index's may not.
+# A settings file may be a link that leads out, but the index can't get out by way of it.
 os.symlink("../settings", "events/settings")
+
+# Each link's own target, and those that lead out.
 swaps = [
     ("events/index.txt", "in", "../other/good"),
     ("events/index.txt", "in", "settings"),
     ("events/event", "hop/good", f"{here}/other/good"),
     ("events/hop", "sub", "../other"),
     ("alias", "events", "other"),
+    ("alias", "events", "other", "."),
 ]
 
 
@@ -36,9 +39,10 @@ def link(name, target):
     os.replace("new", name)
 
 
-def keep_swapping(name, own, outward, stop):
+def keep_swapping(stop, name, own, *outward):
     while not stop.is_set():
-        link(name, outward)
+        for target in outward:
+            link(name, target)
         link(name, own)
 
 
@@ -48,7 +52,7 @@ def run():
     return done.returncode, done.stdout
 
 
-for name, own, _ in swaps:
+for name, own, *_ in swaps:
     link(name, own)
 report = run()
 assert report[0] == 0, report
@@ -56,7 +60,7 @@ assert report[0] == 0, report
 wrong = collections.Counter()
 for swap in swaps:
     stop = threading.Event()
-    swapper = threading.Thread(target=keep_swapping, args=(*swap, stop), daemon=True)
+    swapper = threading.Thread(target=keep_swapping, args=(stop, *swap), daemon=True)
     swapper.start()
     wrong.update(swap for _ in range(400) if run() not in [report, (2, "")])
     stop.set()
