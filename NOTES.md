@@ -73,4 +73,5 @@ None.
 - An absolute link is compared with a library's path a name at a time, so an extra `/` or `./` in either
   isn't another spelling.
 - A link that's broken before it would leave a library, as `lost/../../out` is, is reported as broken.
+- A library's file that's removed or replaced just as it's opened counts as one that can't be read.
 - The count of recordings above a library's totals groups its thousands, as the count of samples does.

@@ -1428,6 +1428,85 @@ test "a library's folders needn't be listable" with scenarios {
   })
 }
 
+const dip_part = """
+  4 samples from 0 s to 3 s, 0 without a reading, 0 gaps
+
+  a.settings
+  time (s)  event    stage  frequency (Hz)  connected (kW)
+  1.000000  shed         1        58.00000         640.000
+  3.000000  restore      1        60.00000        1000.000
+  Load lost: 360 kW at the peak, 0.200 kWh in all
+  Longest outage: 2 s, from 1 s to 3 s
+
+  """
+
+// Puts a dip that sheds 360 kW in each of these files.
+fn with_dips(names: [Str], scene: fn()) {
+  with_tool(() => {
+    write_file(
+      "a.settings",
+      "system load_kw=1000\nstage trip_hz=59.3 restore_hz=59.8 delay_s=1 load_kw=360\n",
+    )
+    for name in names {
+      write_file(name, lines_of("0,0x5340 1,0x5340 2,0x5380 3,0x5380"))
+    }
+
+    scene()
+  })
+}
+
+fn dip_totals(recordings: Str, misses: Int) -> Text {
+  """
+    Totals for {recordings}
+    settings    sheds  peak (kW)  lost (kWh)  longest outage (s)  stages held back  misses
+    a.settings      1    360.000       0.200            2.000000                 0       {misses}
+
+    """
+}
+
+test "the working folder may be a library" with scenarios {
+  with_dips(["dip.csv"], () => {
+    write_file("index.txt", "recording file=dip.csv interval_s=1 max_kw=0\n")
+    stdout = "Recording dip.csv\n{dip_part}\n{dip_totals("1 recording", 1)}"
+      + "a.settings shed too much in dip.csv: 360 kW at the peak, against at most 0 kW.\n"
+    expect run_command("--library . a.settings") == CommandResult { stdout }
+  })
+}
+
+test "a library's folder may be spelled by way of one below it" with scenarios {
+  with_dips(["events/dip.csv"], () => {
+    write_file("events/index.txt", "recording file=dip.csv interval_s=1 min_kw=360\n")
+    for name in ["events/sub/index.txt", "index.txt"] { write_file(name, "OUTSIDE\n") }
+    stdout = "Recording dip.csv\n{dip_part}\n{dip_totals("1 recording", 0)}"
+    expect run_command("--library events/sub/.. a.settings") == CommandResult { stdout }
+  })
+}
+
+test "a library's names aren't looked up in the working folder" with scenarios {
+  with_dips(["2026/winter/.shedder", "calm.csv"], () => {
+    write_file(
+      "2026/winter/index.txt",
+      "recording file=.shedder interval_s=1\nrecording file=calm.csv interval_s=1 max_kw=0\n",
+    )
+    write_file("2026/winter/calm.csv", lines_of("0,0x5380 1,0x5380"))
+    write_file(".shedder", "OUTSIDE\n")
+    stdout = "Recording .shedder\n{dip_part}\nRecording calm.csv\n"
+      + "2 samples from 0 s to 1 s, 0 without a reading, 0 gaps\n\n"
+      + "a.settings\nNo load was shed.\n\n{dip_totals("2 recordings", 0)}"
+    expect run_command("--library 2026/winter/ a.settings") == CommandResult { stdout }
+  })
+}
+
+test "nothing stands in for an index that's missing or is a folder" with scenarios {
+  (elsewhere, reason) =
+    each(("index.txt", "no such file or folder"), ("events/index.txt/in", "it's a folder"))
+
+  with_dips(["dip.csv", "events/dip.csv"], () => {
+    write_file(elsewhere, "recording file=dip.csv interval_s=1\n")
+    expect run_command("--library events a.settings") == refused(2, "events/index.txt: {reason}")
+  })
+}
+
 test "a library's recording that's mostly gaps says to check interval_s" with scenarios {
   with_library(() => {
     write_file("events/index.txt", events_index.replace("0.5", "0.1"))
