@@ -4,32 +4,26 @@
 None.
 
 ## Rules that must always hold
-1. A stage trips only after the frequency has stayed below its threshold for its own delay,
-   `delay_s`. It needs the same time with or without `restore_after_s`.
+1. A stage trips only after the frequency has stayed below its threshold for its own delay, `delay_s`.
 2. A stage restores only after the frequency has stayed above its restore band for its full delay,
    with no dip in between. If it has a `restore_after_s`, it never restores before the frequency has
    stayed there for that long either.
 3. Stages shed in order and restore in reverse, so a later stage is never shed while an earlier one
    is connected. That's the owner's reading of SPEC.md's sentence on the order.
-4. A NaN or missing sample resets every pending timer, and never causes a trip or a restore.
-5. A stage that has waited as long as rule 1 or 2 asks, and whose turn it is, switches at that very
+4. A stage that has waited as long as rule 1 or 2 asks, and whose turn it is, switches at that very
    sample.
+5. A sample that's missing or has no reading resets every pending timer, and never causes a trip or a
+   restore. A NaN, a frequency of zero or less and one above 1000 Hz aren't readings.
 6. The report lists every shed and restore, and its totals are those of the events that it lists.
-7. A malformed recording or settings file is refused, and never gives a report that looks complete.
-8. The report names every stage that was held back, at the first sample where it was, and no other
-   stage.
-9. No report is given for a recording in which most steps are gaps.
-10. A frequency of zero or less resets every pending timer, and never causes a trip or a restore.
-11. Each recording's part of a library's report is just what it gives alone, whatever else the
-    library holds.
-12. A library's totals are those of its parts, and a miss is reported exactly when a peak is outside
+7. The report names every stage that was held back, at the first sample where it was, and every stage
+   that's still waiting to trip when a recording ends. It says neither of any other stage.
+8. No report is given if any settings file, index or recording is malformed or can't be read, or if
+   any recording has no readings or has gaps in most of its steps.
+9. Each recording's part of a library's report is just what it gives alone, whatever else the library
+   holds.
+10. A library's totals are those of its parts, and a miss is reported exactly when a peak is outside
     its recording's bounds.
-13. No report is given if a library's index, or any recording that it lists, is refused or can't be
-    read.
-14. The report names every stage that's still waiting to trip when a recording ends, and no other.
-15. No report is given for a recording that has no readings.
-16. A frequency above 1000 Hz resets every pending timer, and never causes a trip or a restore.
-17. Nothing outside a library's folder is ever read as its index or as one of its recordings, even if
+11. Nothing outside a library's folder is ever read as its index or as one of its recordings, even if
     links change during the run.
 
 ## Other rules
@@ -42,7 +36,6 @@ None.
 - A stage whose delay has only just begun, at the last sample, is still waiting to trip. None is if that
   sample has no reading, however deep the dip before it.
 - The sample after a gap counts as usual, and can start a timer.
-- Every stage is connected when a recording starts.
 - A shed stage stays shed through samples without a reading, and through a gap of any length. That
   time counts toward the totals.
 - An outage is one stage's time from its shed to its restore, or else to the last sample. Of equally
@@ -65,7 +58,6 @@ None.
 - A file needn't end with a line end. So a recording that's cut just after a comma is accepted, and so
   are settings or an index that are cut inside their last number.
 - Settings or an index that aren't UTF-8 count as a file that can't be read.
-- `--library` takes no value of its own. It makes the first operand a library's folder.
 - An index has no quoting, so it can't list a name with a space in it. Names are compared exactly, and
   one that's listed twice is refused at its second line.
 - White space in settings or an index is a space, a tab or a form feed. So a `#` after a no-break space
@@ -74,4 +66,4 @@ None.
   isn't another spelling.
 - A link that's broken before it would leave a library, as `lost/../../out` is, is reported as broken.
 - A library's file that's removed or replaced just as it's opened counts as one that can't be read.
-- The count of recordings above a library's totals groups its thousands, as the count of samples does.
+- The counts of samples, gaps and recordings have commas between their thousands.
