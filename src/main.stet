@@ -297,7 +297,7 @@ fn report_error(exit_code: u8, message: Str) -> u8 {
   io.report(exit_code, "shedder: {system.unquoted_line(message)}")
 }
 
-fn main() -> u8 {
+pub fn main() -> u8 {
   // Only a finished report is written, and a failure never exits with 0.
   claim before io.write_stdout(bytes) {
     any run returned text { bytes == text.bytes }

@@ -7,73 +7,11 @@ import unix { FileControl, FileInfo }
 import server/scenarios { CommandResult, main_host, run_command, start_command, write_file }
 import ./model { BoundPlan, ListingPlan, Recorder, SettingsPlan, StagePlan, Stretch, WaitPlan }
 import ./model_text
+import ./tests/command { mostly_gaps, no_readings, refused, with_tool }
+import ./tests/inputs {
+  dip, dip_report, example, fast_settings, lines_of, patient_settings, record, two_stages,
+}
 import ./units { Seconds }
-
-const two_stages = """
-  system load_kw=1000
-  stage trip_hz=59.3 restore_hz=59.8 delay_s=1 load_kw=100
-  stage trip_hz=58.9 restore_hz=59.6 delay_s=2 load_kw=260.5
-  """
-
-// 0x5380 is 60 Hz, 0x5376 is 59.6875, 0x5360 is 59 and 0x5350 is 58.5.
-const dip = """
-  time,frequency
-  0,0x5380
-  1,0x5360
-  2,0x5350
-  3,0x5350
-  4,0x5350
-  5,0x5376
-  6,0x7e00
-  7,0x5376
-  9,0x5376
-  10,0x5376
-  11,0x5380
-  12,0x5380
-  """
-
-const dip_report = """
-  12 samples from 0 s to 12 s, 1 without a reading, 1 gap
-
-  two
-   time (s)  event    stage  frequency (Hz)  connected (kW)
-   2.000000  shed         1        58.50000         900.000
-   4.000000  shed         2        58.50000         639.500
-  11.000000  restore      2        60.00000         900.000
-  12.000000  restore      1        60.00000        1000.000
-  Load lost: 360.5 kW at the peak, 0.784 kWh in all
-  Longest outage: 10 s, from 2 s to 12 s
-
-  """
-
-const example: [u8] = embed "../examples/generator-loss.csv"
-const fast_settings: Str = embed "../examples/fast.settings"
-const patient_settings: Str = embed "../examples/patient.settings"
-
-fn with_tool(scene: fn()) {
-  files = [
-    ("dip", dip.bytes),
-    ("two", two_stages.bytes),
-    ("bad", "\nstag".bytes),
-    ("empty", "".bytes),
-  ]
-  scenarios.run(main, autostart: false, files: files, scene)
-}
-
-// Puts each word on a line of its own.
-fn lines_of(words: Str) -> Text { words.replace(" ", "\n") + "\n" }
-
-fn refused(exit_code: u8, message: Str) -> CommandResult {
-  CommandResult { exit_code, stderr: "shedder: {message}\n" }
-}
-
-fn mostly_gaps(name: Str, counts: Str, to_check: Str = "--interval") -> CommandResult {
-  refused(1, "{name}: most steps between samples are gaps ({counts}), so check {to_check}")
-}
-
-fn no_readings(name: Str) -> CommandResult {
-  refused(1, "{name}: there are samples, but no readings")
-}
 
 test "every shed and restore is printed, and then the totals" with scenarios {
   with_tool(() => {
@@ -1164,10 +1102,6 @@ test "comments and line ends never change a report, though a lone CR may be refu
       expect printed == CommandResult { stdout: dip_report }
     }
   })
-}
-
-fn record(microseconds: Int, bits: u16) -> List<u8> {
-  concat([u64.wrap(microseconds).le_bytes(), bits.le_bytes()])
 }
 
 test "a binary recording gives the same report as a text one, across reads and blocks"
