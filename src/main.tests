@@ -9,7 +9,8 @@ import ./model { BoundPlan, ListingPlan, Recorder, SettingsPlan, StagePlan, Stre
 import ./model_text
 import ./tests/command { mostly_gaps, no_readings, refused, with_tool }
 import ./tests/inputs {
-  dip, dip_report, example, fast_settings, lines_of, patient_settings, record, two_stages,
+  dip, dip_report, example, fast_settings, lines_of, patient_settings, one_stage, record,
+  two_stages, usual_settings,
 }
 import ./units { Seconds }
 
@@ -330,7 +331,7 @@ test "stages that are still waiting to trip come last, and count from after a ga
         stage trip_hz=58.5 restore_hz=59.7 delay_s=1 load_kw=1800
         """,
     )
-    write_file("quick.settings", two_feeders("1", "5"))
+    write_file("quick.settings", usual_settings(12000, [1, 5], [1200, 1200]))
     expected = """
       6 samples from 0 s to 6 s, 0 without a reading, 1 gap
 
@@ -430,13 +431,7 @@ test "a dip, a NaN or a gap starts restore_after_s over" with scenarios {
           + "15,0x5380 16,0x5380 17,0x5380 18,0x5380"
       ),
     )
-    write_file(
-      "a.settings",
-      """
-        system load_kw=1000
-        stage trip_hz=59.3 restore_hz=59.8 delay_s=1 load_kw=360 restore_after_s=3
-        """,
-    )
+    write_file("a.settings", "{one_stage} restore_after_s=3")
     expected = """
       18 samples from 0 s to 18 s, 1 without a reading, 1 gap
 
@@ -536,13 +531,7 @@ test "in a library, a stage that's still waiting at the end counts as still shed
       "events/long.csv",
       lines_of("0,0x5340 60,0x5340 120,0x5380 180,0x5380 240,0x5380 300,0x5380"),
     )
-    write_file(
-      "a.settings",
-      """
-        system load_kw=1000
-        stage trip_hz=59.3 restore_hz=59.8 delay_s=1 load_kw=360 restore_after_s=120
-        """,
-    )
+    write_file("a.settings", "{one_stage} restore_after_s=120")
     expected = """
       Recording short.csv
       6 samples from 0 s to 5 s, 0 without a reading, 0 gaps
@@ -575,15 +564,14 @@ test "in a library, a stage that's still waiting at the end counts as still shed
 
 test "a malformed or repeated restore_after_s is refused by its file, line and name"
     with scenarios {
-  start = "system load_kw=1000\nstage trip_hz=59.3 restore_hz=59.8 delay_s=1 load_kw=360"
   with_tool(() => {
     write_file("event.csv", lines_of("0,0x5380 1,0x5380"))
-    write_file("a.settings", "{start} restore_after_s=5min\n")
+    write_file("a.settings", "{one_stage} restore_after_s=5min\n")
     expect run_command("-i 1 event.csv a.settings") == refused(
       1,
       "a.settings: line 2: restore_after_s must be a number from 0 to 1e12, with at most 6 decimals",
     )
-    write_file("a.settings", "{start} restore_after_s=60 restore_after_s=60\n")
+    write_file("a.settings", "{one_stage} restore_after_s=60 restore_after_s=60\n")
     expect run_command("-i 1 event.csv a.settings")
       == refused(1, "a.settings: line 2: restore_after_s is given more than once")
   })
@@ -604,7 +592,7 @@ test "a restore_after_s that's shorter than delay_s is accepted, and the stage w
       "event.csv",
       lines_of("0,0x5340 1,0x5340 2,0x5340 3,0x5340 4,0x5380 5,0x5380 6,0x5380 7,0x5380 8,0x5380"),
     )
-    write_file("a.settings", one_feeder.replace("delay_s=1", "delay_s=3 restore_after_s=1"))
+    write_file("a.settings", one_stage.replace("delay_s=1", "delay_s=3 restore_after_s=1"))
     expected = """
       9 samples from 0 s to 8 s, 0 without a reading, 0 gaps
 
@@ -814,11 +802,9 @@ test "an interval that's too short can't hide the example's trips" with scenario
   })
 }
 
-const one_stage = "system load_kw=10000\nstage trip_hz=59.5 restore_hz=59.9 delay_s=1 load_kw=3600"
-
 test "a recording is refused if more than half of its steps are gaps" with scenarios {
   with_tool(() => {
-    write_file("one.settings", one_stage)
+    write_file("one.settings", usual_settings(10000, [1], [3600]))
     write_file("event.csv", lines_of("0,0x5380 1,0x5340 3,0x5340 5,0x5340"))
     expect run_command("-i 1 event.csv one.settings")
       == mostly_gaps("event.csv", "2 gaps in 3 steps")
@@ -829,7 +815,7 @@ test "a recording is refused if more than half of its steps are gaps" with scena
 
 test "a recording is accepted if just half of its steps are gaps" with scenarios {
   with_tool(() => {
-    write_file("one.settings", one_stage)
+    write_file("one.settings", usual_settings(10000, [1], [3600]))
     write_file("event.csv", lines_of("0,0x5380 2,0x5340 4,0x5340 5.5,0x5340 6.5,0x5340"))
     expected = """
       5 samples from 0 s to 6.5 s, 0 without a reading, 2 gaps
@@ -869,12 +855,10 @@ test "a recorder's dropout sheds nothing, as text or as binary" with scenarios {
   })
 }
 
-const one_feeder = "system load_kw=1000\nstage trip_hz=59.3 restore_hz=59.8 delay_s=1 load_kw=360\n"
-
 test "one reading is enough for a report" with scenarios {
   with_tool(() => {
     write_file("event.csv", lines_of("0,0x5340 1,0x0000 2,0x0000 3,0x0000 4,0x0000"))
-    write_file("a.settings", one_feeder)
+    write_file("a.settings", one_stage)
     expect run_command("-i 1 event.csv a.settings") == CommandResult {
       stdout: "5 samples from 0 s to 4 s, 4 without a reading, 0 gaps\n\na.settings\nNo load was shed.\n",
     }
@@ -949,7 +933,7 @@ test "zeros and negative frequencies are counted as without a reading" with scen
 test "the smallest frequency is a reading, and a zero starts the restore delay again"
     with scenarios {
   with_tool(() => {
-    write_file("one.settings", one_stage)
+    write_file("one.settings", usual_settings(10000, [1], [3600]))
     write_file("event.csv", lines_of("0,0x0001 1,0x0001 2,0x5380 3,0x0000 4,0x5380 5,0x5380"))
     expected = """
       6 samples from 0 s to 5 s, 1 without a reading, 0 gaps
@@ -986,7 +970,7 @@ test "1000 Hz is a reading, and nothing above it is" with scenarios {
       "event.csv",
       lines_of("0,0x5340 1,0x5340 2,0x7bff 3,0x7bff 4,0x63d1 5,0x63d1 6,0x63d0 7,0x63d0"),
     )
-    write_file("a.settings", one_feeder)
+    write_file("a.settings", one_stage)
     expected = """
       8 samples from 0 s to 7 s, 4 without a reading, 0 gaps
 
@@ -1004,7 +988,7 @@ test "1000 Hz is a reading, and nothing above it is" with scenarios {
 
 test "a threshold may be above 1000 Hz, but an overflow doesn't trip it" with scenarios {
   with_tool(() => {
-    write_file("high", one_feeder.replace("59.3", "70000").replace("59.8", "80000"))
+    write_file("high", one_stage.replace("59.3", "70000").replace("59.8", "80000"))
     expect run_command("-i 1 - high", input: lines_of("0,0x5380 1,0x63d1 2,0x7bff"))
       == CommandResult {
         stdout: "3 samples from 0 s to 2 s, 2 without a reading, 0 gaps\n\nhigh\nNo load was shed.\n",
@@ -1171,14 +1155,6 @@ const events_index = """
   recording file=fault.csv interval_s=0.5 max_kw=0
   """
 
-fn two_feeders(first_delay: Str, second_delay: Str) -> Text {
-  """
-    system load_kw=12000
-    stage trip_hz=59.3 restore_hz=59.8 delay_s={first_delay} load_kw=1200
-    stage trip_hz=58.9 restore_hz=59.7 delay_s={second_delay} load_kw=1200
-    """
-}
-
 fn with_library(scene: fn()) {
   storm = "100,0x5380 101,0x5360 102,0x5350 103,0x5350 104,0x5360 105,0x5380 106,0x5380 107,0x5380"
   fault = "0,0x5380 0.5,0x5360 1,0x5360 1.5,0x5380 2,0x5380 2.5,0x5380"
@@ -1186,9 +1162,9 @@ fn with_library(scene: fn()) {
     write_file("events/index.txt", events_index)
     write_file("events/storm.csv", lines_of(storm))
     write_file("events/fault.csv", lines_of(fault))
-    write_file("slow.settings", two_feeders("2", "3"))
-    write_file("middle.settings", two_feeders("1", "1"))
-    write_file("fast.settings", two_feeders("0.5", "0.5"))
+    write_file("slow.settings", usual_settings(12000, [2, 3], [1200, 1200]))
+    write_file("middle.settings", usual_settings(12000, [1, 1], [1200, 1200]))
+    write_file("fast.settings", usual_settings(12000, [0.5, 0.5], [1200, 1200]))
     scene()
   })
 }
@@ -1362,7 +1338,7 @@ test "a library's folders needn't be listable" with scenarios {
   })
 }
 
-const dip_part = """
+const one_shed_report = """
   4 samples from 0 s to 3 s, 0 without a reading, 0 gaps
 
   a.settings
@@ -1374,13 +1350,10 @@ const dip_part = """
 
   """
 
-// Puts a dip that sheds 360 kW in each of these files.
-fn with_dips(names: [Str], scene: fn()) {
+// Puts a recording that gives `one_shed_report` in each of these files.
+fn with_one_shed_in(names: [Str], scene: fn()) {
   with_tool(() => {
-    write_file(
-      "a.settings",
-      "system load_kw=1000\nstage trip_hz=59.3 restore_hz=59.8 delay_s=1 load_kw=360\n",
-    )
+    write_file("a.settings", one_stage)
     for name in names {
       write_file(name, lines_of("0,0x5340 1,0x5340 2,0x5380 3,0x5380"))
     }
@@ -1389,7 +1362,7 @@ fn with_dips(names: [Str], scene: fn()) {
   })
 }
 
-fn dip_totals(recordings: Str, misses: Int) -> Text {
+fn one_shed_totals(recordings: Str, misses: Int) -> Text {
   """
     Totals for {recordings}
     settings    sheds  peak (kW)  lost (kWh)  longest outage (s)  stages held back  misses
@@ -1399,34 +1372,34 @@ fn dip_totals(recordings: Str, misses: Int) -> Text {
 }
 
 test "the working folder may be a library" with scenarios {
-  with_dips(["dip.csv"], () => {
+  with_one_shed_in(["dip.csv"], () => {
     write_file("index.txt", "recording file=dip.csv interval_s=1 max_kw=0\n")
-    stdout = "Recording dip.csv\n{dip_part}\n{dip_totals("1 recording", 1)}"
+    stdout = "Recording dip.csv\n{one_shed_report}\n{one_shed_totals("1 recording", 1)}"
       + "a.settings shed too much in dip.csv: 360 kW at the peak, against at most 0 kW.\n"
     expect run_command("--library . a.settings") == CommandResult { stdout }
   })
 }
 
 test "a library's folder may be spelled by way of one below it" with scenarios {
-  with_dips(["events/dip.csv"], () => {
+  with_one_shed_in(["events/dip.csv"], () => {
     write_file("events/index.txt", "recording file=dip.csv interval_s=1 min_kw=360\n")
     for name in ["events/sub/index.txt", "index.txt"] { write_file(name, "OUTSIDE\n") }
-    stdout = "Recording dip.csv\n{dip_part}\n{dip_totals("1 recording", 0)}"
+    stdout = "Recording dip.csv\n{one_shed_report}\n{one_shed_totals("1 recording", 0)}"
     expect run_command("--library events/sub/.. a.settings") == CommandResult { stdout }
   })
 }
 
 test "a library's names aren't looked up in the working folder" with scenarios {
-  with_dips(["2026/winter/.shedder", "calm.csv"], () => {
+  with_one_shed_in(["2026/winter/.shedder", "calm.csv"], () => {
     write_file(
       "2026/winter/index.txt",
       "recording file=.shedder interval_s=1\nrecording file=calm.csv interval_s=1 max_kw=0\n",
     )
     write_file("2026/winter/calm.csv", lines_of("0,0x5380 1,0x5380"))
     write_file(".shedder", "OUTSIDE\n")
-    stdout = "Recording .shedder\n{dip_part}\nRecording calm.csv\n"
+    stdout = "Recording .shedder\n{one_shed_report}\nRecording calm.csv\n"
       + "2 samples from 0 s to 1 s, 0 without a reading, 0 gaps\n\n"
-      + "a.settings\nNo load was shed.\n\n{dip_totals("2 recordings", 0)}"
+      + "a.settings\nNo load was shed.\n\n{one_shed_totals("2 recordings", 0)}"
     expect run_command("--library 2026/winter/ a.settings") == CommandResult { stdout }
   })
 }
@@ -1435,7 +1408,7 @@ test "nothing stands in for an index that's missing or is a folder" with scenari
   (elsewhere, reason) =
     each(("index.txt", "no such file or folder"), ("events/index.txt/in", "it's a folder"))
 
-  with_dips(["dip.csv", "events/dip.csv"], () => {
+  with_one_shed_in(["dip.csv", "events/dip.csv"], () => {
     write_file(elsewhere, "recording file=dip.csv interval_s=1\n")
     expect run_command("--library events a.settings") == refused(2, "events/index.txt: {reason}")
   })
@@ -1782,7 +1755,7 @@ test "after the misses, a library names each recording that ended before a trip"
       "slow.settings",
       "system load_kw=12000\nstage trip_hz=59.3 restore_hz=59.8 delay_s=3 load_kw=1200\n",
     )
-    write_file("quick.settings", two_feeders("1", "5"))
+    write_file("quick.settings", usual_settings(12000, [1, 5], [1200, 1200]))
     expected = """
       Recording cut.csv
       3 samples from 0 s to 2 s, 0 without a reading, 0 gaps
@@ -1843,7 +1816,7 @@ test "a name with a # in it is replayed, and keeps its bound" with scenarios {
     )
     write_file("events/event#2", lines_of("0,0x5340 1,0x5340 2,0x5380 3,0x5380"))
     write_file("events/event", lines_of("0,0x5380 1,0x5380"))
-    write_file("a.settings", one_feeder)
+    write_file("a.settings", one_stage)
     expected = """
       Recording event#2
       4 samples from 0 s to 3 s, 0 without a reading, 0 gaps

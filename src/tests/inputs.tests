@@ -1,4 +1,5 @@
 // Recordings and settings that several of the command's tests use.
+import ../units { Kilowatts, Seconds }
 
 // Puts each word on a line of its own.
 pub fn lines_of(words: Str) -> Text { words.replace(" ", "\n") + "\n" }
@@ -8,11 +9,22 @@ pub fn record(microseconds: Int, bits: u16) -> List<u8> {
   concat([u64.wrap(microseconds).le_bytes(), bits.le_bytes()])
 }
 
-pub const two_stages = """
-  system load_kw=1000
-  stage trip_hz=59.3 restore_hz=59.8 delay_s=1 load_kw=100
-  stage trip_hz=58.9 restore_hz=59.6 delay_s=2 load_kw=260.5
-  """
+// Settings with a mild stage, and then a severe one if there's a second delay and load.
+pub fn usual_settings(system_kw: Int, delays_s: [Seconds], loads_kw: [Kilowatts]) -> Text {
+  require delays_s.size == loads_kw.size, delays_s.size <= 2
+
+  bands = ["trip_hz=59.3 restore_hz=59.8", "trip_hz=58.9 restore_hz=59.6"]
+  var text = "system load_kw={system_kw}"
+  for index, delay in delays_s {
+    text.add("\nstage {bands[index]} delay_s={delay.text().without_trailing_zeros()}")
+    text.add(" load_kw={loads_kw[index].text().without_trailing_zeros()}")
+  }
+
+  text
+}
+
+pub const one_stage = usual_settings(1000, delays_s: [1], loads_kw: [360])
+pub const two_stages = usual_settings(1000, delays_s: [1, 2], loads_kw: [100, 260.5])
 
 // 0x5380 is 60 Hz, 0x5376 is 59.6875, 0x5360 is 59 and 0x5350 is 58.5.
 pub const dip = """
@@ -47,7 +59,5 @@ pub const dip_report = """
   """
 
 pub const example: [u8] = embed "../../examples/generator-loss.csv"
-
 pub const fast_settings: Str = embed "../../examples/fast.settings"
-
 pub const patient_settings: Str = embed "../../examples/patient.settings"
