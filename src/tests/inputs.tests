@@ -1,4 +1,5 @@
 // Recordings and settings that several of the command's tests use.
+import ../model { Stretch }
 import ../units { Kilowatts, Seconds }
 
 // Puts each word on a line of its own.
@@ -61,3 +62,14 @@ pub const dip_report = """
 pub const example: [u8] = embed "../../examples/generator-loss.csv"
 pub const fast_settings: Str = embed "../../examples/fast.settings"
 pub const patient_settings: Str = embed "../../examples/patient.settings"
+
+// Two events, one that needs 2400 kW shed and one that should be ridden through.
+pub const events_index = """
+  recording file=storm.csv interval_s=1 min_kw=2400
+  recording file=fault.csv interval_s=0.5 max_kw=0
+  """
+
+// Begins with enough steady samples that the recording isn't refused, however many gaps follow.
+pub fn after_calm(stretches: [Stretch]) -> List<Stretch> {
+  List<Stretch>.filled(stretches.size, :hold(4, 0)) + stretches
+}
