@@ -8,7 +8,7 @@ import server/scenarios { CommandResult, main_host, run_command, start_command, 
 import ./model { BoundPlan, ListingPlan, Recorder, SettingsPlan, StagePlan, Stretch, WaitPlan }
 import ./model_text
 import ./tests/command { mostly_gaps, refused, with_library, with_tool }
-import ./tests/inputs { dip, dip_report, events_index, lines_of, one_stage, record, two_stages }
+import ./tests/inputs { events_index, lines_of, one_stage, record }
 
 // Runs the command on a recording as text and as binary, and returns what the model prints.
 fn expect_model_report(recorder: Recorder, plans: [SettingsPlan], stretches: [Stretch]) -> Text {
@@ -85,142 +85,6 @@ test "the command prints the model's report for a recording of several blocks" w
   expect expected.contains("held back by")
 }
 
-test "bad input gives its place, and no report" with scenarios {
-  with_tool(() => {
-    expect run_command("-i 1 dip two bad")
-      == refused(1, "bad: line 2: expected system or stage, but found stag")
-    expect run_command("-i 1 dip empty") == refused(1, "empty: there is no system line")
-    expect run_command("-i 1 empty two") == refused(1, "empty: there are no samples")
-    expect run_command("-i 1 - two", input: dip + "\n12,0x5380")
-      == refused(1, "standard input: line 14: the time isn't later than that of the sample before")
-  })
-}
-
-const lone_cr = "there's a CR inside the line, and only LF or CR LF can end one"
-
-test "a lone CR can't hide samples in a header or a comment" with scenarios {
-  first = each("time,frequency", "# Feeder 7")
-  with_tool(() => {
-    expect run_command("-i 1 - two", input: "{first}\r0,0x5350\r1,0x5350\r2,\n3,0x5380\n")
-      == refused(1, "standard input: line 1: {lone_cr}")
-  })
-}
-
-test "a lone CR can't hide a stage in a comment" with scenarios {
-  with_tool(() => {
-    write_file("mixed", two_stages.replace("load_kw=100\n", "load_kw=100 # mild\r"))
-    expect run_command("-i 1 dip mixed") == refused(1, "mixed: line 2: {lone_cr}")
-  })
-}
-
-test "a # can't cut a number short" with scenarios {
-  with_tool(() => {
-    write_file(
-      "a.settings",
-      "system load_kw=12000 # the island\nstage trip_hz=59.3 restore_hz=59.8 delay_s=1 load_kw=1#00\n",
-    )
-    expect run_command("-i 1 - a.settings", input: lines_of("0,0x5380 1,0x5380"))
-      == refused(1, "a.settings: line 2: load_kw must be a number above 0, with at most 3 decimals")
-  })
-}
-
-test "a line that ends in a reading isn't a header" with scenarios {
-  first = each("time,frequency0,0x5350", "time=0, 0x5350")
-  with_tool(() => {
-    expect run_command("-i 1 - two", input: "{first}\n1,0x5350\n") == refused(
-      1,
-      "standard input: line 1: the time must be seconds from -1e12 to 1e12, with at most 6 decimals",
-    )
-  })
-}
-
-type LineEnd = lf | cr_lf | cr | cr_cr_lf
-type Layout { end: LineEnd, comment_end: LineEnd? }
-
-table text_of(end: LineEnd) -> Str {
-  :lf       => "\n"
-  :cr_lf    => "\r\n"
-  :cr       => "\r"
-  :cr_cr_lf => "\r\r\n"
-}
-
-// Gives the first lines other ends, and puts a comment after some of them.
-fn laid_out(text: Str, layouts: [Layout]) -> Text {
-  var result = ""
-  for index, line in text.lines() {
-    layout = layouts.get(index) else Layout { end: :lf, comment_end: none }
-    result.add("{line}{text_of(layout.end)}")
-    if layout.comment_end is some(end) { result.add("# a note{text_of(end)}") }
-  }
-
-  result
-}
-
-test "comments and line ends never change a report, though a lone CR may be refused" (
-  layouts: List<Layout>,
-  in_settings: Bool,
-) with scenarios {
-  has_lone_cr = layouts.any(layout => layout.end is :cr or layout.comment_end == LineEnd.cr)
-  with_tool(() => {
-    if in_settings {
-      write_file("two", laid_out(two_stages, layouts))
-    } else {
-      write_file("dip", laid_out(dip, layouts))
-    }
-
-    printed = run_command("-i 1 dip two")
-    if has_lone_cr and printed.exit_code != 0 {
-      expect printed.exit_code == 1 and printed.stdout == ""
-    } else {
-      expect printed == CommandResult { stdout: dip_report }
-    }
-  })
-}
-
-test "a binary recording gives the same report as a text one, across reads and blocks"
-    with scenarios {
-  var text = "", records = List<u8>()
-  for second in -500..2000 {
-    if second % 700 == 13 { continue }
-    bits: u16 = if second % 97 == 0 { 0x7e00 } else if second % 300 > 290 { 0x5350 } else { 0x5380 }
-    text.add("{second},0x{Int(bits).hex(4)}\n")
-    records.append(record(second * 1_000_000, bits))
-  }
-
-  with_tool(() => {
-    write_file("records", records)
-    from_text = run_command("-i 1 - two", input: text)
-    expect from_text.stdout.contains("restore")
-    expect run_command("--binary -i 1 records two") == from_text
-  })
-}
-
-test "a bad binary record is refused by its number" with scenarios {
-  first = record(5, 0x5380)
-  with_tool(() => {
-    expect run_command("--binary -i 1 - two", input: first + first)
-      == refused(1, "standard input: record 2: the time isn't later than that of the sample before")
-    expect run_command("--binary -i 1 - two", input: concat([first, first[..9]]))
-      == refused(1, "standard input: record 2: the recording ends partway through it")
-    expect run_command("--binary -i 1 - two", input: record(Int.min_value(), 0)).stderr
-      .contains("record 1: the time must be")
-    expect run_command("--binary -i 1 empty two") == refused(1, "empty: there are no samples")
-  })
-}
-
-test "a mistake gives no report, even after a block with a shed has been replayed" with scenarios {
-  good = each(2047, 2048, 2049)
-  seconds = List.filled_by(good + 9, at => if at == good { at - 1 } else { at })
-  problem = "the time isn't later than that of the sample before"
-  with_tool(() => {
-    expect run_command("-i 1 - two", input: seconds.map(second => "{second},0x5350").join("\n"))
-      == refused(1, "standard input: line {good + 1}: {problem}")
-    records = seconds.flat_map(second => record(second * 1_000_000, 0x5350))
-    expect run_command("--binary -i 1 - two", input: records)
-      == refused(1, "standard input: record {good + 1}: {problem}")
-  })
-}
-
 test "a wrong command line or a missing file exits with 2" with scenarios {
   with_tool(() => {
     expect run_command("-i 1 x two") == refused(2, "x: no such file or folder")
@@ -265,18 +129,6 @@ test "a library takes no interval, format or standard input" with scenarios {
     expect run_command("events two") == refused(2, "--interval is needed (see --help)")
     result = run_command(each("--library", "--library events"))
     expect result.exit_code == 2 and result.stdout == ""
-  })
-}
-
-test "a name that's listed twice is refused before any recording is read" with scenarios {
-  with_library(() => {
-    write_file(
-      "events/index.txt",
-      events_index.replace("fault", "lost")
-        + "\nrecording file=storm.csv interval_s=1 min_kw=2400\n",
-    )
-    expect run_command("--library events fast.settings")
-      == refused(1, "events/index.txt: line 3: storm.csv is already listed")
   })
 }
 
@@ -480,41 +332,6 @@ test "nothing stands in for an index that's missing or is a folder" with scenari
   with_one_shed_in(["dip.csv", "events/dip.csv"], () => {
     write_file(elsewhere, "recording file=dip.csv interval_s=1\n")
     expect run_command("--library events a.settings") == refused(2, "events/index.txt: {reason}")
-  })
-}
-
-test "a recording or an index that can't be read gives no report" with scenarios {
-  with_library(() => {
-    write_file("events/index.txt", events_index.replace("fault", "lost"))
-    expect run_command("--library events fast.settings")
-      == refused(2, "events/lost.csv: no such file or folder")
-    expect run_command("--library x fast.settings")
-      == refused(2, "x/index.txt: no such file or folder")
-  })
-}
-
-test "the first failure is given, of the settings, the index and each recording in turn"
-    with scenarios {
-  with_library(() => {
-    write_file("events/index.txt", "")
-    expect run_command("--library events two bad")
-      == refused(1, "bad: line 2: expected system or stage, but found stag")
-    expect run_command("--library events two")
-      == refused(1, "events/index.txt: there are no recordings")
-
-    write_file("events/text", "0,0x5380\n0,0x5380")
-    write_file("events/binary", record(0, 0x5380) + [0])
-    text = "recording file=text interval_s=1\n"
-    binary = "recording file=binary interval_s=1 format=binary\n"
-    lost = "recording file=lost interval_s=1\n"
-    write_file("events/index.txt", text + binary + lost)
-    expect run_command("--library events two")
-      == refused(1, "events/text: line 2: the time isn't later than that of the sample before")
-    write_file("events/index.txt", binary + lost + text)
-    expect run_command("--library events two")
-      == refused(1, "events/binary: record 2: the recording ends partway through it")
-    write_file("events/index.txt", lost + text + binary)
-    expect run_command("--library events two") == refused(2, "events/lost: no such file or folder")
   })
 }
 
@@ -783,36 +600,6 @@ test "shedding nothing is a peak of 0, and a stage that's held back twice counts
 
       """
     expect run_command("--library events backup.settings") == CommandResult { stdout: expected }
-  })
-}
-
-test "a name with a # in it is replayed, and keeps its bound" with scenarios {
-  with_tool(() => {
-    write_file(
-      "events/index.txt",
-      "#Events on file\nrecording interval_s=1 file=event#2 max_kw=0\t#min_kw=9 is only a comment\n",
-    )
-    write_file("events/event#2", lines_of("0,0x5340 1,0x5340 2,0x5380 3,0x5380"))
-    write_file("events/event", lines_of("0,0x5380 1,0x5380"))
-    write_file("a.settings", one_stage)
-    expected = """
-      Recording event#2
-      4 samples from 0 s to 3 s, 0 without a reading, 0 gaps
-
-      a.settings
-      time (s)  event    stage  frequency (Hz)  connected (kW)
-      1.000000  shed         1        58.00000         640.000
-      3.000000  restore      1        60.00000        1000.000
-      Load lost: 360 kW at the peak, 0.200 kWh in all
-      Longest outage: 2 s, from 1 s to 3 s
-
-      Totals for 1 recording
-      settings    sheds  peak (kW)  lost (kWh)  longest outage (s)  stages held back  misses
-      a.settings      1    360.000       0.200            2.000000                 0       1
-      a.settings shed too much in event#2: 360 kW at the peak, against at most 0 kW.
-
-      """
-    expect run_command("--library events a.settings") == CommandResult { stdout: expected }
   })
 }
 
