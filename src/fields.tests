@@ -1,3 +1,12 @@
+// Returns the line number, if there is one, and the message with which the text is refused.
+pub fn refusal<T>(parse: fn(Str) -> T fails FileError, text: Str) -> Text {
+  _ = parse(text) catch e {
+    return if e.line_number is some(number) { "{number}: {e.message}" } else { e.message }
+  }
+
+  "accepted"
+}
+
 // Words are made of these, so that a # comes in every place.
 table Piece | text: Str {
   letter    | "a"

@@ -1,15 +1,8 @@
+import ./fields { refusal }
+
 const storm_line = "recording file=storm.csv interval_s=0.1 format=text min_kw=10 max_kw=20\n"
 
-// Returns the line number, if there is one, and the message with which the text is refused.
-fn refusal(text: Str) -> Text {
-  _ = parse(text) catch e {
-    return if e.line_number is some(number) { "{number}: {e.message}" } else { e.message }
-  }
-
-  "accepted"
-}
-
-fn line_refusal(from: Str, to: Str) -> Text { refusal(storm_line.replace(from, to)) }
+fn line_refusal(from: Str, to: Str) -> Text { refusal(parse, storm_line.replace(from, to)) }
 
 test "comments, blank lines, CR LF and a byte-order mark are ignored, and fields are in any order" {
   text = "\u{feff}# On file\r\n\r\nrecording file=storm.csv interval_s=0.1 min_kw=2400 # May\r\n"
@@ -21,19 +14,19 @@ test "comments, blank lines, CR LF and a byte-order mark are ignored, and fields
 }
 
 test "a lone CR can't hide a recording in a comment" {
-  expect refusal("# On file\r{storm_line}")
+  expect refusal(parse, "# On file\r{storm_line}")
     == "1: there's a CR inside the line, and only LF or CR LF can end one"
 }
 
 test "an index lists at least one recording, and nothing else" {
-  expect refusal(each("", "# None yet\n")) == "there are no recordings"
-  expect refusal(storm_line + "stage") == "2: expected recording, but found stage"
+  expect refusal(parse, each("", "# None yet\n")) == "there are no recordings"
+  expect refusal(parse, storm_line + "stage") == "2: expected recording, but found stage"
 }
 
 test "a name is listed only once" {
   other = storm_line.replace("storm", "Storm")
-  expect refusal(storm_line + other) == "accepted"
-  expect refusal(storm_line + other + "recording file=storm.csv interval_s=1\nstage")
+  expect refusal(parse, storm_line + other) == "accepted"
+  expect refusal(parse, storm_line + other + "recording file=storm.csv interval_s=1\nstage")
     == "3: storm.csv is already listed"
 }
 

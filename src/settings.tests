@@ -1,16 +1,11 @@
+import ./fields { refusal }
+
 const system_line = "system load_kw=1000\n"
 const stage_line = "stage trip_hz=59.3 restore_hz=59.8 delay_s=0.3 load_kw=100\n"
 
-// Returns the line number, if there is one, and the message with which the text is refused.
-fn refusal(text: Str) -> Text {
-  _ = parse(text) catch e {
-    return if e.line_number is some(number) { "{number}: {e.message}" } else { e.message }
-  }
-
-  "accepted"
+fn stage_refusal(from: Str, to: Str) -> Text {
+  refusal(parse, system_line + stage_line.replace(from, to))
 }
-
-fn stage_refusal(from: Str, to: Str) -> Text { refusal(system_line + stage_line.replace(from, to)) }
 
 test "comments, blank lines, CR LF and a byte-order mark are ignored, and fields are in any order" {
   text = "\u{feff}# Winter\r\n\r\n{stage_line}system  load_kw=1000.5 # peak\r\n"
@@ -25,23 +20,23 @@ test "comments, blank lines, CR LF and a byte-order mark are ignored, and fields
 }
 
 test "a file has one system line, and stages that fit in its load" {
-  expect refusal("") == "there is no system line"
-  expect refusal(system_line) == "there are no stages"
-  expect refusal(system_line + system_line) == "2: there is already a system line"
-  expect refusal("stages") == "1: expected system or stage, but found stages"
-  expect refusal("system load_kw=1 hz=60") == "1: hz isn't one of load_kw"
-  expect refusal(system_line + stage_line.repeat(10)) == "accepted"
-  expect refusal(system_line + stage_line.repeat(11))
+  expect refusal(parse, "") == "there is no system line"
+  expect refusal(parse, system_line) == "there are no stages"
+  expect refusal(parse, system_line + system_line) == "2: there is already a system line"
+  expect refusal(parse, "stages") == "1: expected system or stage, but found stages"
+  expect refusal(parse, "system load_kw=1 hz=60") == "1: hz isn't one of load_kw"
+  expect refusal(parse, system_line + stage_line.repeat(10)) == "accepted"
+  expect refusal(parse, system_line + stage_line.repeat(11))
     == "the stages drop more load than the system has"
 }
 
 test "loads whose sum overflows are refused" {
-  expect refusal("system load_kw=9e15\n" + stage_line.replace("=100", "=9e15").repeat(2))
+  expect refusal(parse, "system load_kw=9e15\n" + stage_line.replace("=100", "=9e15").repeat(2))
     == "the stages drop more load than the system has"
 }
 
 test "stages go from mild to severe" {
-  expect refusal(system_line + stage_line + stage_line.replace("59.3", "59.300001"))
+  expect refusal(parse, system_line + stage_line + stage_line.replace("59.3", "59.300001"))
     == "3: trip_hz is above that of the stage before, which sheds first"
 }
 
@@ -73,7 +68,8 @@ test "restore_after_s has the range of delay_s, comes once, and doesn't stand in
   expect stage_refusal("\n", " restore_after_s=1 restore_after_s=1")
     == "2: restore_after_s is given more than once"
   expect stage_refusal("delay_s", "restore_after_s") == "2: delay_s is missing"
-  expect refusal("system load_kw=1 restore_after_s=1") == "1: restore_after_s isn't one of load_kw"
+  expect refusal(parse, "system load_kw=1 restore_after_s=1")
+    == "1: restore_after_s isn't one of load_kw"
 }
 
 test "a number that's malformed, out of range or would need rounding is refused" {

@@ -5,6 +5,27 @@ import ../model { BoundPlan, ListingPlan, Recorder, SettingsPlan, StagePlan, Str
 import ../model_text
 import ./command { mostly_gaps, with_tool }
 
+fn one_or_two(plan: SettingsPlan, rival: SettingsPlan?) -> List<SettingsPlan> {
+  if rival is some(other) { [plan, other] } else { [plan] }
+}
+
+// Writes each candidate's settings file, and passes on their names as the command takes them.
+fn with_candidates(candidates: [model.Settings], scene: fn(Str)) {
+  names = List.filled_by(candidates.size, number => model_text.name_of(number))
+  with_tool(() => {
+    for number, candidate in candidates {
+      write_file(names[number], model_text.settings_file(candidate))
+    }
+
+    scene(names.join(" "))
+  })
+}
+
+// The model doesn't line up its columns.
+fn unaligned(printed: CommandResult) -> CommandResult {
+  CommandResult { ..printed, stdout: model_text.unaligned(printed.stdout) }
+}
+
 // Runs the command on a recording as text and as binary, and returns what the model prints.
 fn expect_model_report(recorder: Recorder, plans: [SettingsPlan], stretches: [Stretch]) -> Text {
   candidates = plans.map(plan => model.settings_of(plan, recorder))
@@ -14,16 +35,11 @@ fn expect_model_report(recorder: Recorder, plans: [SettingsPlan], stretches: [St
     none => CommandResult { stdout: model_text.report(candidates, readings, recorder.interval) }
   }
 
-  with_tool(() => {
-    var arguments = "-i {model_text.short(recorder.interval)} recording"
-    for index, candidate in candidates {
-      write_file(model_text.name_of(index), model_text.settings_file(candidate))
-      arguments.add(" {model_text.name_of(index)}")
-    }
-
+  with_candidates(candidates, files => {
+    arguments = "-i {model_text.short(recorder.interval)} recording {files}"
     write_file("recording", model_text.text_recording(readings))
     printed = run_command(arguments)
-    expect CommandResult { ..printed, stdout: model_text.unaligned(printed.stdout) } == expected
+    expect unaligned(printed) == expected
 
     write_file("recording", model_text.binary_recording(readings))
     expect run_command("--binary {arguments}") == printed
@@ -44,13 +60,7 @@ fn expect_model_library(plans: [SettingsPlan], listed: [ListingPlan]) -> Text {
     break
   }
 
-  with_tool(() => {
-    var arguments = "--library events"
-    for number, candidate in candidates {
-      write_file(model_text.name_of(number), model_text.settings_file(candidate))
-      arguments.add(" {model_text.name_of(number)}")
-    }
-
+  with_candidates(candidates, files => {
     write_file("events/index.txt", model_text.index_file(listings))
     for at, listing in listings {
       path = "events/{model_text.file_of(at)}"
@@ -61,8 +71,7 @@ fn expect_model_library(plans: [SettingsPlan], listed: [ListingPlan]) -> Text {
       }
     }
 
-    printed = run_command(arguments)
-    expect CommandResult { ..printed, stdout: model_text.unaligned(printed.stdout) } == expected
+    expect unaligned(run_command("--library events {files}")) == expected
   })
 
   expected.stdout
@@ -87,9 +96,7 @@ test "the command prints the model's report" (
   rival: SettingsPlan?,
   stretches: List<Stretch>,
 ) with scenarios {
-  var plans: List<SettingsPlan> = [plan]
-  if rival is some(other) { plans.push(other) }
-  _ = expect_model_report(recorder, plans, stretches)
+  _ = expect_model_report(recorder, one_or_two(plan, rival), stretches)
 }
 
 // Generated recordings are short, and never fill a block.
@@ -135,10 +142,7 @@ test "the command prints the model's report for a library" (
   first: ListingPlan,
   others: List<ListingPlan>,
 ) with scenarios {
-  var plans: List<SettingsPlan> = [plan], listed: List<ListingPlan> = [first]
-  if rival is some(other) { plans.push(other) }
-  listed.extend(others.first_items(3))
-  _ = expect_model_library(plans, listed)
+  _ = expect_model_library(one_or_two(plan, rival), [first] + others.first_items(3))
 }
 
 // Generated libraries are small, and often have a recording that's refused.
