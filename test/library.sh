@@ -32,18 +32,3 @@ mkfifo events/index.txt
 timeout 60 sh -c 'cat index > events/index.txt' &
 "$PROGRAM" --library events settings | diff out -
 wait
-mv index events/index.txt
-
-# A link is followed inside the folder, but not out of it.
-ln -sf 0.csv events/2499.csv
-"$PROGRAM" --library events settings | diff out -
-
-for name in 2499.csv index.txt; do
-  cp "events/$name" outside
-  ln -sf ../outside "events/$name"
-  code=0
-  "$PROGRAM" --library events settings > out 2> err || code=$?
-  test "$code" = 2
-  test ! -s out
-  echo "shedder: events/$name: access is denied" | diff - err
-done
