@@ -32,3 +32,22 @@ test "a library takes no interval, format or standard input" with scenarios {
     expect result.exit_code == 2 and result.stdout == ""
   })
 }
+
+test "options that don't go together are refused in turn, before any file is read" with scenarios {
+  with_tool(() => {
+    expect run_command("--library --binary -i 1 - bad")
+      == refused(2, "--interval can't be given with --library (see --help)")
+    expect run_command("--library --binary - bad")
+      == refused(2, "--binary can't be given with --library (see --help)")
+    expect run_command("--library - bad")
+      == refused(2, "--library needs a folder, and not - (see --help)")
+    expect run_command("--binary x bad") == refused(2, "--interval is needed (see --help)")
+  })
+}
+
+test "a mistake in the settings comes before a recording that can't be opened" with scenarios {
+  with_tool(() => {
+    expect run_command(each("-i 1 x bad", "--library x bad"))
+      == refused(1, "bad: line 2: expected system or stage, but found stag")
+  })
+}

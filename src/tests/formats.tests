@@ -27,11 +27,40 @@ fn laid_out(text: Str, layouts: [Layout]) -> Text {
   result
 }
 
+test "a recording may have CR LF, a header, a comment, a blank line and no last line end"
+    with scenarios {
+  input = "time,frequency\r\n# feeder 7\r\n0,0x5340\r\n1,\r\n\r\n2,0x5340\r\n3,0x5340\r\n"
+    + "4,0x5380\r\n5,0x5380"
+  with_tool(() => {
+    write_file("a.settings", one_stage)
+    expected = """
+      6 samples from 0 s to 5 s, 1 without a reading, 0 gaps
+
+      a.settings
+      time (s)  event    stage  frequency (Hz)  connected (kW)
+      3.000000  shed         1        58.00000         640.000
+      5.000000  restore      1        60.00000        1000.000
+      Load lost: 360 kW at the peak, 0.200 kWh in all
+      Longest outage: 2 s, from 3 s to 5 s
+
+      """
+    expect run_command("-i 1 - a.settings", input) == CommandResult { stdout: expected }
+  })
+}
+
 test "a lone CR can't hide samples in a header or a comment" with scenarios {
   first = each("time,frequency", "# Feeder 7")
   with_tool(() => {
     expect run_command("-i 1 - two", input: "{first}\r0,0x5350\r1,0x5350\r2,\n3,0x5380\n")
       == refused(1, "standard input: line 1: {lone_cr}")
+  })
+}
+
+test "a lone CR is refused in a comment after the first sample too" with scenarios {
+  with_tool(() => {
+    write_file("event.csv", "0,0x5380\n# dip\r1,0x5340\n")
+    write_file("a.settings", one_stage)
+    expect run_command("-i 1 event.csv a.settings") == refused(1, "event.csv: line 2: {lone_cr}")
   })
 }
 

@@ -1,7 +1,7 @@
 // Input that's malformed or can't be read gives the place of its first mistake, and no report.
 import server/scenarios { run_command, write_file }
 import ./command { refused, with_library, with_tool }
-import ./inputs { dip, events_index, record }
+import ./inputs { dip, events_index, lines_of, one_stage, record }
 
 test "bad input gives its place, and no report" with scenarios {
   with_tool(() => {
@@ -11,6 +11,15 @@ test "bad input gives its place, and no report" with scenarios {
     expect run_command("-i 1 empty two") == refused(1, "empty: there are no samples")
     expect run_command("-i 1 - two", input: dip + "\n12,0x5380")
       == refused(1, "standard input: line 14: the time isn't later than that of the sample before")
+  })
+}
+
+test "a repeated time is refused by its file and line" with scenarios {
+  with_tool(() => {
+    write_file("event.csv", lines_of("0,0x5340 1,0x5340 1,0x5380"))
+    write_file("a.settings", one_stage)
+    expect run_command("-i 1 event.csv a.settings")
+      == refused(1, "event.csv: line 3: the time isn't later than that of the sample before")
   })
 }
 
@@ -37,6 +46,18 @@ test "a mistake gives no report, even after a block with a shed has been replaye
     records = seconds.flat_map(second => record(second * 1_000_000, 0x5350))
     expect run_command("--binary -i 1 - two", input: records)
       == refused(1, "standard input: record {good + 1}: {problem}")
+  })
+}
+
+test "an interval_s of 0 is refused by its line in the index" with scenarios {
+  with_tool(() => {
+    write_file(
+      "events/index.txt",
+      "recording file=a.csv interval_s=1 min_kw=0\nrecording file=b.csv interval_s=0\n",
+    )
+    for name in ["a.csv", "b.csv"] { write_file("events/{name}", "0,0x5380\n") }
+    problem = "interval_s must be a number above 0 and up to 1e12, with at most 6 decimals"
+    expect run_command("--library events two") == refused(1, "events/index.txt: line 2: {problem}")
   })
 }
 

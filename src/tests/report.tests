@@ -3,7 +3,7 @@ import server/scenarios { CommandResult, run_command, write_file }
 import ../model { Recorder, SettingsPlan, Stretch }
 import ../model_text
 import ./command { with_tool }
-import ./inputs { after_calm, dip, dip_report, two_stages }
+import ./inputs { after_calm, dip, dip_report, lines_of, two_stages }
 
 test "every shed and restore is printed, and then the totals" with scenarios {
   with_tool(() => {
@@ -29,6 +29,34 @@ test "an outage of one cycle counts in full" with scenarios {
     )
     expect run_command("-i 0.016667 - instant", input: "0,0x5340\n0.016667,0x5380").stdout
       .contains("Load lost: 3600 kW at the peak, 0.017 kWh in all\n")
+  })
+}
+
+test "nothing switches on a threshold, and the first of two equal outages is the longest"
+    with scenarios {
+  with_tool(() => {
+    write_file(
+      "event.csv",
+      lines_of("-4,0x5360 -3,0x5340 -2,0x5370 -1,0x5380 0,0x5360 1,0x5340 2,0x5370 3,0x5380"),
+    )
+    write_file(
+      "a.settings",
+      "system load_kw=1000\nstage trip_hz=59 restore_hz=59.5 delay_s=0 load_kw=360\n",
+    )
+    expected = """
+      8 samples from -4 s to 3 s, 0 without a reading, 0 gaps
+
+      a.settings
+       time (s)  event    stage  frequency (Hz)  connected (kW)
+      -3.000000  shed         1        58.00000         640.000
+      -1.000000  restore      1        60.00000        1000.000
+       1.000000  shed         1        58.00000         640.000
+       3.000000  restore      1        60.00000        1000.000
+      Load lost: 360 kW at the peak, 0.400 kWh in all
+      Longest outage: 2 s, from -3 s to -1 s
+
+      """
+    expect run_command("--interval 1 event.csv a.settings") == CommandResult { stdout: expected }
   })
 }
 

@@ -252,3 +252,12 @@ test "a malformed or repeated restore_after_s is refused by its file, line and n
       == refused(1, "a.settings: line 2: restore_after_s is given more than once")
   })
 }
+
+test "restore_after_s doesn't stand in for delay_s" with scenarios {
+  with_tool(() => {
+    write_file("event.csv", "0,0x5380\n")
+    write_file("a.settings", one_stage.replace(" delay_s=1", "") + " restore_after_s=3\n")
+    expect run_command("-i 1 event.csv a.settings")
+      == refused(1, "a.settings: line 2: delay_s is missing")
+  })
+}

@@ -77,6 +77,39 @@ test "stages that are still waiting to trip come last, and count from after a ga
   })
 }
 
+test "no stage is waiting to trip if the last sample has no reading" with scenarios {
+  with_tool(() => {
+    write_file(
+      "events/index.txt",
+      "recording file=dead.csv interval_s=1\nrecording file=cut.csv interval_s=1\n",
+    )
+    write_file("events/dead.csv", lines_of("0,0x5380 1,0x5340 2,0x5340 3,0x7e00"))
+    write_file("events/cut.csv", lines_of("0,0x5380 1,0x5340 2,0x5340"))
+    write_file("a.settings", usual_settings(1000, [5], [360]))
+    expected = """
+      Recording dead.csv
+      4 samples from 0 s to 3 s, 1 without a reading, 0 gaps
+
+      a.settings
+      No load was shed.
+
+      Recording cut.csv
+      3 samples from 0 s to 2 s, 0 without a reading, 0 gaps
+
+      a.settings
+      No load was shed.
+      Stage 1 was still waiting to trip at the end, since 1 s.
+
+      Totals for 2 recordings
+      settings    sheds  peak (kW)  lost (kWh)  longest outage (s)  stages held back  misses
+      a.settings      0      0.000       0.000                none                 0       0
+      a.settings was still waiting to trip at the end of cut.csv.
+
+      """
+    expect run_command("--library events a.settings") == CommandResult { stdout: expected }
+  })
+}
+
 test "after the misses, a library names each recording that ended before a trip" with scenarios {
   with_tool(() => {
     write_file(
