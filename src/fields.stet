@@ -1,8 +1,13 @@
 // The syntax of the files that an engineer writes: lines of a keyword and then name=value fields.
 
+// A text recording's lines end by the same rule.
+pub const lone_cr_message = "there's a CR inside the line, and only LF or CR LF can end one"
+
 pub data FileError { line_number: Int?, message: Text }
 
 pub data LineError { message: Text }
+
+pub data Field { name: Str, value: Str }
 
 pub fn in_whole_file(message: Str) -> FileError { FileError { line_number: none, message } }
 
@@ -11,8 +16,7 @@ pub fn each_line(text: Str, handle: fn(Str, [Str]) fails LineError) {
   for index, line in text.trim_prefix("\u{feff}").lines() {
     // An editor may show what follows a CR as another line, which a comment would swallow.
     if line.trim().has('\r') {
-      message = "there's a CR inside the line, and only LF or CR LF can end one"
-      fail FileError { line_number: index + 1, message }
+      fail FileError { line_number: index + 1, message: lone_cr_message }
     }
 
     // Only a # that begins a word begins a comment.
@@ -38,14 +42,20 @@ pub fn refuse_unknown(fields: [Str], names: [Str]) {
   }
 }
 
-pub fn value_of(fields: [Str], name: Str) -> Text {
-  optional_value_of(fields, name) else fail LineError { message: "{name} is missing" }
+pub fn required_field(fields: [Str], name: Str) -> Field {
+  optional_field(fields, name) else fail LineError { message: "{name} is missing" }
 }
 
-pub fn optional_value_of(fields: [Str], name: Str) -> Text? {
+pub fn optional_field(fields: [Str], name: Str) -> Field? {
   match fields.filter_map(field => field.strip_prefix("{name}=")) {
     [] => none
-    [value] => value
+    [value] => Field { name, value }
     else => fail LineError { message: "{name} is given more than once" }
   }
+}
+
+// `narrow` returns none for a number that's out of range, and `range` puts that range in words.
+pub fn Field.number<D: Decimal, T: Owned>(self, range: Str, narrow: fn(D) -> T?) -> T {
+  if D.read(@value) is some(number) and narrow(number) is some(narrowed) { return narrowed }
+  fail LineError { message: "{@name} must be a number {range}, with at most {D.places} decimals" }
 }

@@ -1,5 +1,7 @@
 // A library's index.txt: its recordings, and how much load a candidate should shed in each.
-import ./fields { LineError, each_line, in_whole_file, optional_value_of, refuse_unknown, value_of }
+import ./fields {
+  Field, LineError, each_line, in_whole_file, optional_field, refuse_unknown, required_field,
+}
 import ./recording { Format }
 import ./units { Interval, Kilowatts, Seconds }
 
@@ -33,37 +35,29 @@ pub fn parse(text: Str) -> List<Entry> {
 fn parse_entry(fields: [Str]) -> Entry {
   refuse_unknown(fields, ["file", "interval_s", "format", "min_kw", "max_kw"])
   Entry {
-    file: file_field(fields),
-    interval: interval_field(fields),
-    format: format_field(fields),
-    bounds: bounds_fields(fields),
+    file: parse_name(required_field(fields, "file")),
+    interval: parse_interval(required_field(fields, "interval_s")),
+    format: optional_field(fields, "format").map(parse_format) else :text,
+    bounds: parse_bounds(fields),
   }
 }
 
-fn file_field(fields: [Str]) -> PlainName {
-  if PlainName.of(value_of(fields, "file")) is some(name) { return name }
+fn parse_name(field: Field) -> PlainName {
+  if PlainName.of(field.value) is some(name) { return name }
   fail LineError { message: "file must be the plain name of a file in the library's folder" }
 }
 
-fn interval_field(fields: [Str]) -> Interval {
-  if Seconds.read(value_of(fields, "interval_s")) is some(seconds)
-      and Interval.of(seconds) is some(interval) {
-    return interval
-  }
-
-  fail LineError {
-    message: "interval_s must be a number above 0 and up to 1e12, with at most 6 decimals",
-  }
+fn parse_interval(field: Field) -> Interval {
+  field.number("above 0 and up to 1e12", (seconds: Seconds) => Interval.of(seconds))
 }
 
-fn format_field(fields: [Str]) -> Format {
-  name = optional_value_of(fields, "format") else return :text
-  Format.from_name(name) else fail LineError { message: "format must be text or binary" }
+fn parse_format(field: Field) -> Format {
+  Format.from_name(field.value) else fail LineError { message: "format must be text or binary" }
 }
 
-fn bounds_fields(fields: [Str]) -> Bounds {
-  least = bound_field(fields, "min_kw")
-  most = bound_field(fields, "max_kw")
+fn parse_bounds(fields: [Str]) -> Bounds {
+  least = optional_field(fields, "min_kw").map(parse_bound)
+  most = optional_field(fields, "max_kw").map(parse_bound)
   if least is some(low) and most is some(high) and low > high {
     fail LineError { message: "min_kw is above max_kw" }
   }
@@ -71,8 +65,6 @@ fn bounds_fields(fields: [Str]) -> Bounds {
   Bounds { least, most }
 }
 
-fn bound_field(fields: [Str], name: Str) -> Kilowatts? {
-  value = try optional_value_of(fields, name)
-  if Kilowatts.read(value) is some(load) and load >= 0 { return load }
-  fail LineError { message: "{name} must be a number from 0 up, with at most 3 decimals" }
+fn parse_bound(field: Field) -> Kilowatts {
+  field.number("from 0 up", (load: Kilowatts) => if load >= 0 { load } else { none })
 }

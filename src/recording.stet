@@ -1,4 +1,5 @@
 // Decodes and checks a recording, and hands its samples on in blocks, so that it can be any length.
+import ./fields { lone_cr_message }
 import ./rules { are_apart, is_in_time_order }
 import ./sample { Sample, is_gap }
 import ./units { Interval, Seconds, Time }
@@ -17,7 +18,7 @@ pub type Format = text | binary
 
 pub table Problem | message: Str {
   bad_line        | "expected a time, a comma and a half float's bits, as in 12.5,0x5380"
-  lone_cr         | "there's a CR inside the line, and only LF or CR LF can end one"
+  lone_cr         | lone_cr_message
   bad_time        | "the time must be seconds from -1e12 to 1e12, with at most 6 decimals"
   bad_bits        | "the frequency must be empty, or 0x and four hex digits"
   out_of_order    | "the time isn't later than that of the sample before"

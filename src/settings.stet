@@ -1,5 +1,7 @@
 // The settings file: the system's load, and the stages that shed it.
-import ./fields { LineError, each_line, in_whole_file, optional_value_of, refuse_unknown, value_of }
+import ./fields {
+  Field, LineError, each_line, in_whole_file, optional_field, refuse_unknown, required_field,
+}
 import ./units { Delay, Kilowatts, Load, Seconds }
 
 // The restore band runs from `trip_hz` up to `restore_hz`, and includes both.
@@ -40,36 +42,30 @@ pub fn parse(text: Str) -> Settings {
 
 fn parse_system(fields: [Str]) -> Load {
   refuse_unknown(fields, ["load_kw"])
-  load_field(fields)
+  parse_load(required_field(fields, "load_kw"))
 }
 
 fn parse_stage(fields: [Str], previous: Stage?) -> Stage {
   refuse_unknown(fields, ["trip_hz", "restore_hz", "delay_s", "load_kw", "restore_after_s"])
-  trip_hz = frequency_field(fields, "trip_hz")
-  restore_hz = frequency_field(fields, "restore_hz")
+  trip_hz = parse_frequency(required_field(fields, "trip_hz"))
+  restore_hz = parse_frequency(required_field(fields, "restore_hz"))
   if not (trip_hz <= restore_hz) { fail LineError { message: "restore_hz is below trip_hz" } }
   if previous is some(milder) and trip_hz > milder.trip_hz {
     fail LineError { message: "trip_hz is above that of the stage before, which sheds first" }
   }
 
-  delay = delay_field(fields, "delay_s") else fail LineError { message: "delay_s is missing" }
-  load = load_field(fields)
-  Stage { trip_hz, restore_hz, delay, load, restore_after: delay_field(fields, "restore_after_s") }
+  delay = parse_delay(required_field(fields, "delay_s"))
+  load = parse_load(required_field(fields, "load_kw"))
+  restore_after = optional_field(fields, "restore_after_s").map(parse_delay)
+  Stage { trip_hz, restore_hz, delay, load, restore_after }
 }
 
-fn frequency_field(fields: [Str], name: Str) -> F64 {
-  if Hertz.read(value_of(fields, name)) is some(hertz) and hertz > 0 { return F64(hertz) }
-  fail LineError { message: "{name} must be a number above 0, with at most 6 decimals" }
+fn parse_frequency(field: Field) -> F64 {
+  field.number("above 0", (hertz: Hertz) => if hertz > 0 { F64(hertz) } else { none })
 }
 
-// Returns none if the field isn't there.
-fn delay_field(fields: [Str], name: Str) -> Delay? {
-  value = try optional_value_of(fields, name)
-  if Seconds.read(value) is some(seconds) and Delay.of(seconds) is some(delay) { return delay }
-  fail LineError { message: "{name} must be a number from 0 to 1e12, with at most 6 decimals" }
+fn parse_delay(field: Field) -> Delay {
+  field.number("from 0 to 1e12", (seconds: Seconds) => Delay.of(seconds))
 }
 
-fn load_field(fields: [Str]) -> Load {
-  if Kilowatts.read(value_of(fields, "load_kw")) is some(load) and load > 0 { return load }
-  fail LineError { message: "load_kw must be a number above 0, with at most 3 decimals" }
-}
+fn parse_load(field: Field) -> Load { field.number("above 0", (load: Kilowatts) => Load.of(load)) }
