@@ -220,7 +220,7 @@ fn run_library(options: Options) -> Text {
       and identical(outcomes, findings.1)
   }
 
-  claim before scorecard.add_to_each(_, entry, outcomes) {
+  claim before scorecard.score_recording(_, entry, outcomes) {
     last replay_listed(_, listed, _) returned findings
       and entry == listed
       and identical(outcomes, findings.1)
@@ -263,7 +263,7 @@ fn run_library(options: Options) -> Text {
 
     (summary, outcomes) = replay_listed(library, entry, candidates)
     text.add(report.library_part(entry.file, summary, outcomes))
-    scorecard.add_to_each(edit cards, entry, outcomes)
+    scorecard.score_recording(edit cards, entry, outcomes)
   }
 
   text.add(report.library_totals(entries.size, cards))

@@ -33,7 +33,7 @@ pub fn Relay.step(edit self, sample: Sample) {
   claim never frees
   claim never panics
   claim is_step(old self, sample, self)
-  claim if (old self).is_steady(sample) { (old self).is_waiting_until(sample.time, self) }
+  claim if (old self).is_steady(sample) { (old self).is_idle_until(sample.time, self) }
 
   // A NaN resets every timer. So does a gap, after which only this sample can start one.
   claim if sample.hertz.is_nan() {
@@ -86,7 +86,7 @@ fn Relay.shed_due_stages(edit self, now: Time) {
   }
 }
 
-// After the sheds, a connected stage that's still due is waiting for a milder one.
+// After the sheds, a connected stage that's still due is held back by a milder one.
 fn Relay.note_held_back_stages(edit self, now: Time) {
   for index in @shed_count..@stages.size {
     if @is_due(index, is_shed: false, now) and @first_held_back[index] is none {
@@ -119,7 +119,7 @@ pub spec fn Relay.is_steady(self, sample: Sample) -> Bool {
 }
 
 // `later` is this relay with only its clock moved.
-pub spec fn Relay.is_waiting_until(self, time: Time, later: Relay) -> Bool {
+pub spec fn Relay.is_idle_until(self, time: Time, later: Relay) -> Bool {
   identical(later, Relay { ..self, last_time: time })
 }
 
@@ -133,7 +133,7 @@ pub fn Relay.skip_steady(edit self, samples: [Sample]) -> Size {
   claim if result == 0 {
     identical(self, old self)
   } else {
-    (old self).is_waiting_until(samples[result - 1].time, self)
+    (old self).is_idle_until(samples[result - 1].time, self)
   }
 
   if @timers.any(timer => timer is not none) { return 0 }

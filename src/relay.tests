@@ -4,7 +4,7 @@ const nan = F64.nan()
 
 fn mild(delay: Delay) -> Stage { Stage { trip_hz: 59.0, restore_hz: 59.5, delay, load: 1 } }
 fn severe(delay: Delay) -> Stage { Stage { trip_hz: 58.0, restore_hz: 58.5, delay, load: 1 } }
-fn waiting(stage: Stage, wait: Delay) -> Stage { Stage { ..stage, restore_after: wait } }
+fn restoring_after(stage: Stage, wait: Delay) -> Stage { Stage { ..stage, restore_after: wait } }
 
 // Steps through one reading a second, in which 0 stands for a sample that isn't there at all.
 // Returns the number of stages that are shed after each second.
@@ -59,27 +59,30 @@ test "a mild stage waits for a slower severe one to restore" {
 
 test "a stage restores as soon as its own wait has passed, which isn't added to its delay" {
   readings = [58.0, 58.0, 60.0, 60.0, 60.0, 60.0, 60.0]
-  expect shed_counts([waiting(mild(1), 3)], readings) == "0111100"
-  expect shed_counts([waiting(mild(1), 3.000001)], readings) == "0111110"
-  expect shed_counts([waiting(mild(1), 1e12)], readings) == "0111111"
-  expect shed_counts([waiting(mild(0), 0)], readings) == "1100000"
+  expect shed_counts([restoring_after(mild(1), 3)], readings) == "0111100"
+  expect shed_counts([restoring_after(mild(1), 3.000001)], readings) == "0111110"
+  expect shed_counts([restoring_after(mild(1), 1e12)], readings) == "0111111"
+  expect shed_counts([restoring_after(mild(0), 0)], readings) == "1100000"
 }
 
 test "a wait that's no longer than the delay changes neither the trip nor the restore" {
   wait: Delay = each(0, 1, 2)
-  expect shed_counts([waiting(mild(2), wait)], [58.0, 58.0, 58.0, 60.0, 60.0, 60.0]) == "001110"
+  expect shed_counts([restoring_after(mild(2), wait)], [58.0, 58.0, 58.0, 60.0, 60.0, 60.0])
+    == "001110"
 }
 
 test "a dip, a NaN or a missing sample starts a stage's own wait again" {
   upset = each(58.0, 59.5, nan, 0.0)
-  expect shed_counts([waiting(mild(0), 2)], [58.0, 60.0, 60.0, upset, 60.0, 60.0, 60.0])
+  expect shed_counts([restoring_after(mild(0), 2)], [58.0, 60.0, 60.0, upset, 60.0, 60.0, 60.0])
     == "1111110"
 }
 
 test "the stages' waits run side by side, and they still restore in reverse order" {
   readings = [57.0, 60.0, 60.0, 60.0, 60.0]
-  expect shed_counts([waiting(mild(0), 3), waiting(severe(0), 2)], readings) == "22210"
-  expect shed_counts([waiting(mild(0), 2), waiting(severe(0), 3)], readings) == "22220"
+  expect shed_counts([restoring_after(mild(0), 3), restoring_after(severe(0), 2)], readings)
+    == "22210"
+  expect shed_counts([restoring_after(mild(0), 2), restoring_after(severe(0), 3)], readings)
+    == "22220"
 }
 
 test "a skip stops at the first sample that would start a timer, and never passes a running one" {

@@ -182,7 +182,7 @@ fn skip_through(
 
     // Stepping through those samples would only have moved the relay's clock.
     prove every i in at + 1..end + 1 {
-      start.is_waiting_until(samples[i - 1].time, step_through.after(i).relay)
+      start.is_idle_until(samples[i - 1].time, step_through.after(i).relay)
         and identical(step_through.after(i).switches, switches)
     }
 

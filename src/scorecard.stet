@@ -84,7 +84,7 @@ fn Scorecard.add(edit self, entry: Entry, outcome: Outcome) {
 }
 
 // Takes one recording's outcomes, which are in the order of the cards.
-pub fn add_to_each(edit cards: List<Scorecard>, entry: Entry, outcomes: [(Text, Outcome)]) {
+pub fn score_recording(edit cards: List<Scorecard>, entry: Entry, outcomes: [(Text, Outcome)]) {
   proved require outcomes.size == cards.size
   proved require every i, card in cards { card.name == outcomes[i].0 }
   claim cards.size == old cards.size

@@ -55,9 +55,9 @@ test "a stage has each field exactly once" {
 
 test "restore_after_s is optional for each stage, and may come anywhere among its fields" {
   next = each("trip_hz", "restore_hz", "delay_s", "load_kw", "\n")
-  waiting = stage_line.replace(next, " restore_after_s=300.000001 {next}")
+  with_field = stage_line.replace(next, " restore_after_s=300.000001 {next}")
   plain = Stage { trip_hz: 59.3, restore_hz: 59.8, delay: 0.3, load: 100, restore_after: none }
-  expect parse(system_line + waiting + stage_line).stages
+  expect parse(system_line + with_field + stage_line).stages
     == [Stage { ..plain, restore_after: 300.000001 }, plain]
 }
 

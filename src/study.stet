@@ -63,7 +63,7 @@ pub fn Study.add_line(edit self, line: [u8]) {
     fails
   }
 
-  @decoder.add_line(line, block => add_to_each(edit @replays, block))
+  @decoder.add_line(line, block => replay_block(edit @replays, block))
 }
 
 // Takes some whole records of a binary recording.
@@ -73,7 +73,7 @@ pub fn Study.add_records(edit self, records: [u8]) {
     has_added_records(old @decoder.accepted, records, records.size / record_size, @decoder.accepted)
   }
 
-  @decoder.add_records(records, block => add_to_each(edit @replays, block))
+  @decoder.add_records(records, block => replay_block(edit @replays, block))
 }
 
 // Returns each candidate's name and outcome.
@@ -92,7 +92,7 @@ pub fn Study.finish(take self) -> (Summary, List<(Text, Outcome)>) {
 
   Study { candidates, decoder, replays: unfinished } = take self
   var replays = unfinished
-  summary = decoder.finish(block => add_to_each(edit replays, block))
+  summary = decoder.finish(block => replay_block(edit replays, block))
   outcomes = List.filled_by(
     candidates.size,
     i => (candidates[i].name, outcome_of(candidates[i].settings, replays[i], summary.end)),
@@ -208,7 +208,7 @@ fn outcome_of(settings: Settings, replay: Replay, end: Time) -> Outcome {
   outcome
 }
 
-fn add_to_each(edit replays: List<Replay>, block: [Sample]) {
+fn replay_block(edit replays: List<Replay>, block: [Sample]) {
   claim replays.size == old replays.size
   claim every i, replay in replays {
     identical(replay.history, (old replays)[i].history + block)

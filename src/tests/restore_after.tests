@@ -190,7 +190,8 @@ test "a restore_after_s that's shorter than delay_s is accepted, and the stage w
   })
 }
 
-test "in a library, a stage that's still waiting at the end counts as still shed" with scenarios {
+test "in a library, a stage whose restore_after_s outlasts the recording counts as still shed"
+    with scenarios {
   with_tool(() => {
     write_file(
       "events/index.txt",
