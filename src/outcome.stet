@@ -1,7 +1,7 @@
 // What a replay meant for the customers: each stage's sheds and restores, and their totals.
 part outcome_rules, proofs/outcome_totals
 
-import ./replay { Switch, is_chain, shed_count_after }
+import ./replay { Replay, Switch, is_chain, shed_count_after }
 import ./sample { Sample }
 import ./settings { Settings, Stage }
 import ./units { Kilowatts, Seconds, Time }
@@ -34,20 +34,15 @@ pub fn Outcome.ends_with_load_shed(self) -> Bool {
 pub fn Outcome.ends_waiting_to_trip(self) -> Bool { @waiting_since.any(since => since is not none) }
 
 // `end` is the time of the recording's last sample.
-pub fn Outcome.of(
-  settings: Settings,
-  switches: [Switch],
-  first_held_back: [Time?],
-  waiting_since: [Time?],
-  end: Time,
-) -> Outcome {
-  proved require is_chain(switches, settings.stages.size)
-  claim lists_switches(result.events, switches)
+pub fn Outcome.of(settings: Settings, replay: Replay, end: Time) -> Outcome {
+  proved require is_chain(replay.switches, settings.stages.size)
+  claim lists_switches(result.events, replay.switches)
   claim is_in_stage_order(result.events)
-  claim left_shed(result.events) == shed_count_after(switches)
+  claim left_shed(result.events) == shed_count_after(replay.switches)
   claim has_right_loads(result.events, settings)
   claim has_right_totals(result, settings, end)
-  claim result.first_held_back == first_held_back and result.waiting_since == waiting_since
+  claim result.first_held_back == replay.relay.first_held_back
+  claim result.waiting_since == replay.waiting_since()
 
   var tally = Tally {
     settings,
@@ -56,14 +51,18 @@ pub fn Outcome.of(
     shed_times: [],
   }
 
-  for at, switch in switches {
+  for at, switch in replay.switches {
     // The tally is where the switches so far have left the relay, so the next one starts there.
-    invariant tally.shed_times.size == shed_count_after(switches[..at])
+    invariant tally.shed_times.size == shed_count_after(replay.switches[..at])
 
     tally.add(switch)
   }
 
-  Outcome { ..tally.finish(end), first_held_back, waiting_since }
+  Outcome {
+    ..tally.finish(end),
+    first_held_back: replay.relay.first_held_back,
+    waiting_since: replay.waiting_since(),
+  }
 }
 
 // The outcome so far. `shed_times` says when each of the stages that are now shed went off.

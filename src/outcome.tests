@@ -1,5 +1,4 @@
 import ./model { Recorder, SettingsPlan, Stretch }
-import ./replay { Replay }
 import ./settings { Stage }
 import ./units { Interval, Load }
 
@@ -12,8 +11,7 @@ fn outcome_of(
   var run = Replay(settings.stages, interval)
   run.add(samples[..cut])
   run.add(samples[cut..])
-  end = samples[samples.size - 1].time
-  Outcome.of(settings, run.switches, run.relay.first_held_back, run.waiting_since(), end)
+  Outcome.of(settings, run, samples[samples.size - 1].time)
 }
 
 fn hertz_of(microhertz: Int) -> F64 { F64(microhertz) / 1e6 }

@@ -6,7 +6,7 @@ import ./outcome { Event, Outage, Outcome }
 import ./recording { Summary }
 import ./scorecard { Miss, Scorecard }
 import ./totals { Totals }
-import ./units { Kilowatts, Seconds }
+import ./units { Kilowatts, Seconds, Time }
 
 const comparison_headings: List<Text> = [
   "settings", "sheds", "peak (kW)", "lost (kWh)", "longest outage (s)", "stages held back",
@@ -23,8 +23,8 @@ pub fn text(summary: Summary, outcomes: [(Text, Outcome)]) -> Text {
   var report = recording_line(summary)
   for (name, outcome) in outcomes {
     report.add("\n{printf.replace_control_chars(name)}\n{events_and_totals(outcome)}")
-    report.add(held_back_lines(outcome))
-    report.add(waiting_lines(outcome))
+    report.add(stage_lines(outcome.first_held_back, "was held back by a milder stage, first at"))
+    report.add(stage_lines(outcome.waiting_since, "was still waiting to trip at the end, since"))
   }
 
   if outcomes.size > 1 { report.add("\n{comparison_table(outcomes)}") }
@@ -81,21 +81,11 @@ fn events_and_totals(outcome: Outcome) -> Text {
     + "Longest outage: {outage_text(longest, outcome.ends_with_load_shed())}\n"
 }
 
-fn held_back_lines(outcome: Outcome) -> Text {
+// A line for each stage that has a time, which ends in that time.
+fn stage_lines(times: [Time?], phrase: Str) -> Text {
   var lines = ""
-  for index, first in outcome.first_held_back {
-    time = first else continue
-    lines.add("Stage {index + 1} was held back by a milder stage, first at {seconds(time)}.\n")
-  }
-
-  lines
-}
-
-fn waiting_lines(outcome: Outcome) -> Text {
-  var lines = ""
-  for index, since in outcome.waiting_since {
-    time = since else continue
-    lines.add("Stage {index + 1} was still waiting to trip at the end, since {seconds(time)}.\n")
+  for index, stage_time in times {
+    if stage_time is some(time) { lines.add("Stage {index + 1} {phrase} {seconds(time)}.\n") }
   }
 
   lines

@@ -196,8 +196,7 @@ fn outcome_of(settings: Settings, replay: Replay, end: Time) -> Outcome {
   proved require replay.history.last()?.time == end
   claim is_right_outcome(result, settings, replay.history, replay.relay.interval)
 
-  waiting_since = replay.waiting_since()
-  outcome = Outcome.of(settings, replay.switches, replay.relay.first_held_back, waiting_since, end)
+  outcome = Outcome.of(settings, replay, end)
   proof events_have_causes(
     outcome.events, replay.switches, replay.history, settings.stages, replay.relay.interval,
   )
