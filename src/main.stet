@@ -7,7 +7,7 @@ import io
 import system
 import ./fields { FileError }
 import ./index { Entry }
-import ./links { Library }
+import ./library_files { Library }
 import ./outcome { Outcome }
 import ./recording { Format, Summary, record_size }
 import ./report
