@@ -8,12 +8,11 @@ import system
 import ./fields { FileError }
 import ./index { Entry }
 import ./library_files { Library }
-import ./outcome { Outcome }
-import ./recording { Format, Summary, record_size }
+import ./recording { Format, record_size }
 import ./report
 import ./scorecard { Scorecard }
 import ./settings { Settings }
-import ./study { Candidate, Study }
+import ./study { Candidate, Findings, Study }
 import ./units { Interval }
 
 // Replays recorded grid frequency through underfrequency load-shedding stages.
@@ -108,7 +107,7 @@ inline fn replay(
   candidates: [Candidate],
   name: Str,
   interval_name: Str,
-) -> (Summary, List<(Text, Outcome)>) {
+) -> Findings {
   // There's one new study, of just these candidates and this interval, and it gives the result.
   claim before Study.finish(finished) {
     finished.decoder.interval == interval and identical(finished.candidates, candidates)
@@ -118,12 +117,7 @@ inline fn replay(
     Study.new.calls.size == 1 and any Study.finish returned findings { identical(result, findings) }
   }
 
-  claim if succeeds { 2 * result.0.gaps <= result.0.samples - 1 }
-  claim if succeeds { result.0.without_reading < result.0.samples }
-  claim if succeeds {
-    result.1.size == candidates.size
-      and every i, candidate in candidates { result.1[i].0 == candidate.name }
-  }
+  claim if succeeds { result.has_trial_of_each(candidates) }
 
   claim if succeeds {
     Study.add_line never failed
@@ -158,7 +152,7 @@ fn run_alone(options: Options) -> Text {
 
   // The text is the report of that study.
   claim if succeeds {
-    any Study.finish returned findings { result == report.text(findings.0, findings.1) }
+    any Study.finish returned findings { result == report.text(findings) }
   }
 
   candidates = read_candidates(options.settings)
@@ -166,15 +160,10 @@ fn run_alone(options: Options) -> Text {
   format: Format = if options.binary { :binary } else { :text }
   name = options.recording.file()?.text() else "standard input"
   input = io.reader_or_stdin(options.recording.path())
-  (summary, outcomes) = replay(input, format, interval, candidates, name, "--interval")
-  report.text(summary, outcomes)
+  report.text(replay(input, format, interval, candidates, name, "--interval"))
 }
 
-fn replay_listed(
-  library: Library,
-  entry: Entry,
-  candidates: [Candidate],
-) -> (Summary, List<(Text, Outcome)>) {
+fn replay_listed(library: Library, entry: Entry, candidates: [Candidate]) -> Findings {
   // It's replayed as the index says.
   claim before replay(_, format, interval, tried, _, _) {
     format == entry.format and interval == entry.interval and identical(tried, candidates)
@@ -184,13 +173,7 @@ fn replay_listed(
     any replay returned findings { identical(result, findings) }
   }
 
-  // These pass on what `replay` claims, which keeps the proof of the library's loop quick.
-  claim if succeeds { 2 * result.0.gaps <= result.0.samples - 1 }
-  claim if succeeds { result.0.without_reading < result.0.samples }
-  claim if succeeds {
-    result.1.size == candidates.size
-      and every i, candidate in candidates { result.1[i].0 == candidate.name }
-  }
+  claim if succeeds { result.has_trial_of_each(candidates) }
 
   claim if succeeds {
     Study.add_line never failed
@@ -213,17 +196,16 @@ fn run_library(options: Options) -> Text {
   }
 
   // A part is written from its own recording's findings, and those are what the scorecards get.
-  claim before report.library_part(file, summary, outcomes) {
+  claim before report.library_part(file, printed) {
     last replay_listed(_, listed, _) returned findings
       and file == listed.file
-      and summary == findings.0
-      and identical(outcomes, findings.1)
+      and identical(printed, findings)
   }
 
-  claim before scorecard.score_recording(_, entry, outcomes) {
+  claim before scorecard.score_recording(_, entry, scored) {
     last replay_listed(_, listed, _) returned findings
       and entry == listed
-      and identical(outcomes, findings.1)
+      and identical(scored, findings)
   }
 
   // The totals have a scorecard for each settings file, which has had every recording in the index.
@@ -261,9 +243,9 @@ fn run_library(options: Options) -> Text {
       card.name == candidates[i].name and card.entries == entries[..at]
     }
 
-    (summary, outcomes) = replay_listed(library, entry, candidates)
-    text.add(report.library_part(entry.file, summary, outcomes))
-    scorecard.score_recording(edit cards, entry, outcomes)
+    findings = replay_listed(library, entry, candidates)
+    text.add(report.library_part(entry.file, findings))
+    scorecard.score_recording(edit cards, entry, findings)
   }
 
   text.add(report.library_totals(entries.size, cards))

@@ -5,6 +5,7 @@ import ./energy { Energy }
 import ./outcome { Event, Outage, Outcome }
 import ./recording { Summary }
 import ./scorecard { Miss, Scorecard }
+import ./study { Findings, Trial }
 import ./totals { Totals }
 import ./units { Kilowatts, Seconds, Time }
 
@@ -12,31 +13,27 @@ const comparison_headings: List<Text> = [
   "settings", "sheds", "peak (kW)", "lost (kWh)", "longest outage (s)", "stages held back",
 ]
 
-// Each outcome comes with the name of its settings file.
-pub fn text(summary: Summary, outcomes: [(Text, Outcome)]) -> Text {
+pub fn text(findings: Findings) -> Text {
   // No report is given for a recording in which the gaps outnumber the other steps.
-  proved require summary.gaps <= (summary.samples - 1) - summary.gaps
+  proved require findings.summary.gaps <= (findings.summary.samples - 1) - findings.summary.gaps
 
   // Nor for one that says nothing of the frequency.
-  proved require summary.without_reading < summary.samples
+  proved require findings.summary.without_reading < findings.summary.samples
 
-  var report = recording_line(summary)
-  for (name, outcome) in outcomes {
+  var report = recording_line(findings.summary)
+  for Trial { name, outcome } in findings.trials {
     report.add("\n{printf.replace_control_chars(name)}\n{events_and_totals(outcome)}")
     report.add(stage_lines(outcome.first_held_back, "was held back by a milder stage, first at"))
     report.add(stage_lines(outcome.waiting_since, "was still waiting to trip at the end, since"))
   }
 
-  if outcomes.size > 1 { report.add("\n{comparison_table(outcomes)}") }
+  if findings.trials.size > 1 { report.add("\n{comparison_table(findings.trials)}") }
   report
 }
 
 // One recording's part of a library's report.
-pub fn library_part(file: Str, summary: Summary, outcomes: [(Text, Outcome)]) -> Text {
-  proved require summary.gaps <= (summary.samples - 1) - summary.gaps
-  proved require summary.without_reading < summary.samples
-
-  "Recording {printf.replace_control_chars(file)}\n{text(summary, outcomes)}\n"
+pub fn library_part(file: Str, findings: Findings) -> Text {
+  "Recording {printf.replace_control_chars(file)}\n{text(findings)}\n"
 }
 
 // The end of a library's report.
@@ -101,8 +98,8 @@ fn event_table(events: [Event]) -> Text {
   unicode.format_table(rows, [:right, :left, :right, :right, :right])
 }
 
-fn comparison_table(outcomes: [(Text, Outcome)]) -> Text {
-  rows = outcomes.map(((name, outcome)) => comparison_row(name, Totals.of(outcome)))
+fn comparison_table(trials: [Trial]) -> Text {
+  rows = trials.map(trial => comparison_row(trial.name, Totals.of(trial.outcome)))
   named_rows(comparison_headings, rows)
 }
 

@@ -1,6 +1,7 @@
 // How one candidate has done over a library's recordings.
 import ./index { Entry }
 import ./outcome { Outcome }
+import ./study { Findings }
 import ./totals { Totals }
 import ./units { Kilowatts }
 
@@ -83,18 +84,21 @@ fn Scorecard.add(edit self, entry: Entry, outcome: Outcome) {
   @entries = proof_only(@entries + [entry])
 }
 
-// Takes one recording's outcomes, which are in the order of the cards.
-pub fn score_recording(edit cards: List<Scorecard>, entry: Entry, outcomes: [(Text, Outcome)]) {
-  proved require outcomes.size == cards.size
-  proved require every i, card in cards { card.name == outcomes[i].0 }
+// Adds each of one recording's trials to its own candidate's card.
+pub fn score_recording(edit cards: List<Scorecard>, entry: Entry, findings: Findings) {
+  proved require findings.trials.size == cards.size
+  proved require every i, card in cards { card.name == findings.trials[i].name }
   claim cards.size == old cards.size
   claim every i, card in cards {
     card.name == (old cards)[i].name
       and card.entries == (old cards)[i].entries + [entry]
-      and identical(card.totals.outcomes, (old cards)[i].totals.outcomes + [outcomes[i].1])
+      and identical(
+        card.totals.outcomes,
+        (old cards)[i].totals.outcomes + [findings.trials[i].outcome],
+      )
   }
 
-  for i, edit card in cards { card.add(entry, outcomes[i].1) }
+  for i, edit card in cards { card.add(entry, findings.trials[i].outcome) }
 }
 
 fn miss_of(entry: Entry, peak: Kilowatts) -> Miss? {

@@ -18,6 +18,19 @@ import ./units { Interval, Time }
 // One settings file.
 pub data Candidate { name: Text, settings: Settings }
 
+// How the candidate of this name did in one recording.
+pub data Trial { name: Text, outcome: Outcome }
+
+// What a finished study found. A recording that's mostly gaps, or has no readings, gives none.
+pub type Findings { pub readonly summary: Summary, pub readonly trials: List<Trial> }
+  claim 2 * @summary.gaps <= @summary.samples - 1
+  claim @summary.without_reading < @summary.samples
+
+pub spec fn Findings.has_trial_of_each(self, candidates: [Candidate]) -> Bool {
+  @trials.size == candidates.size
+    and every i, candidate in candidates { @trials[i].name == candidate.name }
+}
+
 // There's a replay for each candidate.
 pub type Study {
   pub readonly candidates: List<Candidate>,
@@ -76,28 +89,27 @@ pub fn Study.add_records(edit self, records: [u8]) {
   @decoder.add_records(records, block => replay_block(edit @replays, block))
 }
 
-// Returns each candidate's name and outcome.
-pub fn Study.finish(take self) -> (Summary, List<(Text, Outcome)>) {
+pub fn Study.finish(take self) -> Findings {
   spec samples = old @decoder.accepted
   spec interval = old @decoder.interval
   spec has_reading = any sample in samples { not sample.hertz.is_nan() }
   claim fails == (not has_reading or 2 * gap_count(samples, interval) > samples.size - 1)
-  claim if succeeds { is_summary_of(result.0, samples, interval) }
+  claim if succeeds { is_summary_of(result.summary, samples, interval) }
   claim if succeeds {
-    result.1.size == old @candidates.size and every i, candidate in old @candidates {
-      result.1[i].0 == candidate.name
-        and is_right_outcome(result.1[i].1, candidate.settings, samples, interval)
+    result.has_trial_of_each(old @candidates) and every i, candidate in old @candidates {
+      is_right_outcome(result.trials[i].outcome, candidate.settings, samples, interval)
     }
   }
 
   Study { candidates, decoder, replays: unfinished } = take self
   var replays = unfinished
   summary = decoder.finish(block => replay_block(edit replays, block))
-  outcomes = List.filled_by(
-    candidates.size,
-    i => (candidates[i].name, outcome_of(candidates[i].settings, replays[i], summary.end)),
-  )
-  (summary, outcomes)
+  trials = List.filled_by(candidates.size, i => Trial {
+    name: candidates[i].name,
+    outcome: outcome_of(candidates[i].settings, replays[i], summary.end),
+  })
+
+  Findings { summary, trials }
 }
 
 // All that's proved of an outcome, for a recording with these samples.
