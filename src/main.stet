@@ -5,13 +5,12 @@
 import cli
 import io
 import system
-import ./fields { FileError }
 import ./index { Entry }
+import ./input_files { BadInput, nothing_failed, read_candidates, read_index, study_recording }
 import ./library_files { Library }
-import ./recording { Format, record_size }
+import ./recording { Format }
 import ./report
 import ./scorecard { Scorecard }
-import ./settings { Settings }
 import ./study { Candidate, Findings, Study }
 import ./units { Interval }
 
@@ -34,115 +33,6 @@ Options is cli.Cli {
 
 type Files = List<cli.File> where it.size > 0
 
-type BadInput { message: Text }
-
-fn mistake_in(name: Str, error: FileError) -> BadInput {
-  place = if error.line_number is some(number) { ": line {number}" } else { "" }
-  BadInput { message: "{name}{place}: {error.message}" }
-}
-
-fn read_settings(file: cli.File) -> Settings {
-  text = io.read_text(file.path())
-  settings.parse(text) catch e { fail mistake_in(file.text(), e) }
-}
-
-fn read_candidates(files: [cli.File]) -> List<Candidate> {
-  claim if succeeds {
-    result.size == files.size and settings.parse never failed and io.read_text never failed
-  }
-
-  files.map(file => Candidate { name: file.text(), settings: read_settings(file) })
-}
-
-fn read_index(library: Library) -> List<Entry> {
-  claim if succeeds {
-    index.parse never failed and Library.open_index never failed and io.File.read_all never failed
-  }
-
-  file = library.open_index()
-  text = file.read_all().into_text() else fail file.error(:not_utf8)
-  index.parse(text) catch e { fail mistake_in(file.name, e) }
-}
-
-fn read_lines(take input: io.Reader, name: Str, edit study: Study) {
-  claim study.has_setup_of(old study)
-  claim if succeeds {
-    Study.add_line never failed and io.Reader.each_line never failed and io.Reader.fill never failed
-  }
-
-  var line_number = 0
-  input.each_line(f: line => {
-    line_number += 1
-    study.add_line(line)
-  }) catch recording.Problem(problem) {
-    fail BadInput { message: "{name}: line {line_number}: {problem.message}" }
-  }
-}
-
-fn read_records(take input: io.Reader, name: Str, edit study: Study) {
-  claim study.has_setup_of(old study)
-  claim if succeeds {
-    Study.add_records never failed and io.Reader.fill never failed
-  }
-
-  {
-    while input.fill(record_size) >= record_size {
-      size = input.buffered().size / record_size * record_size
-      study.add_records(input.buffered()[..size])
-      input.skip(size)
-    }
-
-    if not input.buffered().is_empty() { fail recording.Problem.cut_short }
-  } catch recording.Problem(problem) {
-    fail BadInput { message: "{name}: record {study.decoder.seen.samples + 1}: {problem.message}" }
-  }
-}
-
-// Replays one recording from its start. The names are those to use in a message.
-// It's inline so that `read_records` has two callers and stays apart, where its loop is 6% faster.
-inline fn replay(
-  take input: io.Reader,
-  format: Format,
-  interval: Interval,
-  candidates: [Candidate],
-  name: Str,
-  interval_name: Str,
-) -> Findings {
-  // There's one new study, of just these candidates and this interval, and it gives the result.
-  claim before Study.finish(finished) {
-    finished.decoder.interval == interval and identical(finished.candidates, candidates)
-  }
-
-  claim if succeeds {
-    Study.new.calls.size == 1 and any Study.finish returned findings { identical(result, findings) }
-  }
-
-  claim if succeeds { result.has_trial_of_each(candidates) }
-
-  claim if succeeds {
-    Study.add_line never failed
-      and Study.add_records never failed
-      and Study.finish never failed
-      and io.Reader.each_line never failed
-      and io.Reader.fill never failed
-  }
-
-  var study = Study(candidates, interval)
-  match format {
-    :text => read_lines(input, name, edit study)
-    :binary => read_records(input, name, edit study)
-  }
-
-  study.finish() catch failure {
-    message: Text = match failure {
-      recording.Problem(problem) => problem.message
-      recording.MostlyGaps(counts) => counts.message(interval_name)
-    }
-
-    fail BadInput { message: "{name}: {message}" }
-  }
-}
-
 fn run_alone(options: Options) -> Text {
   // The study is of the interval that was asked for, with a candidate for each file.
   claim before Study.finish(finished) {
@@ -155,55 +45,48 @@ fn run_alone(options: Options) -> Text {
     any Study.finish returned findings { result == report.text(findings) }
   }
 
+  claim if succeeds { nothing_failed() }
+
   candidates = read_candidates(options.settings)
   interval = options.interval else panic("Options has an interval unless it's for a library")
   format: Format = if options.binary { :binary } else { :text }
   name = options.recording.file()?.text() else "standard input"
   input = io.reader_or_stdin(options.recording.path())
-  report.text(replay(input, format, interval, candidates, name, "--interval"))
+  report.text(study_recording(input, format, interval, candidates, name, "--interval"))
 }
 
-fn replay_listed(library: Library, entry: Entry, candidates: [Candidate]) -> Findings {
+fn study_listed(library: Library, entry: Entry, candidates: [Candidate]) -> Findings {
   // It's replayed as the index says.
-  claim before replay(_, format, interval, tried, _, _) {
+  claim before study_recording(_, format, interval, tried, _, _) {
     format == entry.format and interval == entry.interval and identical(tried, candidates)
   }
 
   claim if succeeds {
-    any replay returned findings { identical(result, findings) }
+    any study_recording returned findings { identical(result, findings) }
   }
 
-  claim if succeeds { result.has_trial_of_each(candidates) }
-
-  claim if succeeds {
-    Study.add_line never failed
-      and Study.add_records never failed
-      and Study.finish never failed
-      and Library.open_recording never failed
-      and io.Reader.each_line never failed
-      and io.Reader.fill never failed
-  }
+  claim if succeeds { result.has_trial_of_each(candidates) and nothing_failed() }
 
   file = library.open_recording(system.decode_file_name(entry.file))
   name = file.name
-  replay(file.into_reader(), entry.format, entry.interval, candidates, name, "interval_s")
+  study_recording(file.into_reader(), entry.format, entry.interval, candidates, name, "interval_s")
 }
 
 fn run_library(options: Options) -> Text {
   // Every recording is replayed through the same candidates.
-  claim before replay_listed(_, _, tried) {
+  claim before study_listed(_, _, tried) {
     last read_candidates returned candidates_read and identical(tried, candidates_read)
   }
 
   // A part is written from its own recording's findings, and those are what the scorecards get.
   claim before report.library_part(file, printed) {
-    last replay_listed(_, listed, _) returned findings
+    last study_listed(_, listed, _) returned findings
       and file == listed.file
       and identical(printed, findings)
   }
 
   claim before scorecard.score_recording(_, entry, scored) {
-    last replay_listed(_, listed, _) returned findings
+    last study_listed(_, listed, _) returned findings
       and entry == listed
       and identical(scored, findings)
   }
@@ -217,21 +100,7 @@ fn run_library(options: Options) -> Text {
   }
 
   // No report is given if the index or any recording is refused, or can't be read.
-  claim if succeeds {
-    settings.parse never failed
-      and index.parse never failed
-      and Study.add_line never failed
-      and Study.add_records never failed
-      and Study.finish never failed
-      and io.read_text never failed
-      and Library.new never failed
-      and read_index never failed
-      and Library.open_index never failed
-      and io.File.read_all never failed
-      and Library.open_recording never failed
-      and io.Reader.each_line never failed
-      and io.Reader.fill never failed
-  }
+  claim if succeeds { nothing_failed() }
 
   candidates = read_candidates(options.settings)
   folder = options.recording.path() else panic("Options has a folder if it's for a library")
@@ -243,7 +112,7 @@ fn run_library(options: Options) -> Text {
       card.name == candidates[i].name and card.entries == entries[..at]
     }
 
-    findings = replay_listed(library, entry, candidates)
+    findings = study_listed(library, entry, candidates)
     text.add(report.library_part(entry.file, findings))
     scorecard.score_recording(edit cards, entry, findings)
   }
@@ -264,13 +133,7 @@ fn run(options: Options) -> Text {
   }
 
   // Nothing that was refused, or couldn't be read, is passed over.
-  claim if succeeds {
-    settings.parse never failed
-      and Study.add_line never failed
-      and Study.add_records never failed
-      and io.Reader.each_line never failed
-      and io.Reader.fill never failed
-  }
+  claim if succeeds { nothing_failed() }
 
   if options.library { run_library(options) } else { run_alone(options) }
 }
