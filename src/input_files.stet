@@ -11,8 +11,8 @@ import ./units { Interval }
 
 pub data BadInput { message: Text }
 
-// No input has been refused, and no file has failed to open or to be read. The functions between
-// `main` and these calls all claim this if they succeed, so none of them passes over a failure.
+// No input has been refused, and no file has failed to open or to be read. A run that succeeds has
+// to meet this. Its helpers claim this same list, even where they make only some of the calls.
 pub spec fn nothing_failed() -> Bool {
   settings.parse never failed
     and index.parse never failed
